@@ -1,6 +1,8 @@
 // Sets of squares on a small grid. Each row is one word of bits, so that the search for a hint can
 // try tens of thousands of spells without a pause. No other file knows about the bits.
 
+import lemmas
+
 pub const grid_side = 16
 
 // x counts squares to the right, and y counts them downward.
@@ -74,4 +76,16 @@ pub fn Squares.keep_only(edit self, other: Squares) {
   claim every x: Int, y: Int { @has(x, y) == ((old self).has(x, y) and other.has(x, y)) }
 
   for y in 0..grid_side { @rows[y] &= other.rows[y] }
+}
+
+// So `==` can be used to ask whether two flocks are the same.
+pub proof fn equal_when_squares_are(a: Squares, b: Squares) {
+  claim (a == b) == every x: Int, y: Int { a.has(x, y) == b.has(x, y) }
+
+  if every x: Int, y: Int { a.has(x, y) == b.has(x, y) } {
+    prove every y in 0..grid_side { a.rows[y] == b.rows[y] } by {
+      prove every x in 0..grid_side { a.has(x, y) == b.has(x, y) }
+      lemmas.same_bits_are_equal(a.rows[y], b.rows[y])
+    }
+  }
 }

@@ -1,0 +1,37 @@
+// A flock to reach, and where to start from.
+import ./series { Series }
+import ./squares { Squares, equal_when_squares_are }
+
+// A puzzle doesn't store its target. It stores a legal series of charms, and the target is whatever
+// that series leaves. So there's no way to write down a puzzle that can't be solved.
+pub type Puzzle { pub readonly recipe: Series }
+  claim @recipe.spells() >= 1
+  // The first spell has to be worth casting, and "no ducks at all" is too easy to be a picture.
+  claim @target() != @recipe.steps[0].flock and not @target().is_empty()
+
+// This is none if the series ends with no ducks, or with the ducks that it began with.
+pub fn Puzzle.of(recipe: Series) -> Puzzle? {
+  flock = recipe.now().flock
+  if flock == recipe.steps[0].flock or flock.is_empty() { return none }
+  Puzzle { recipe }
+}
+
+pub fn Puzzle.target(self) -> read Squares { @recipe.now().flock }
+
+// The number of spells to aim for.
+pub fn Puzzle.par(self) -> Int { @recipe.spells() }
+
+// What the player begins with.
+pub fn Puzzle.start(self) -> Series {
+  claim result.steps == [@recipe.steps[0]]
+  claim result.pond == @recipe.pond and result.vocabulary == @recipe.vocabulary
+
+  @recipe.after(0)
+}
+
+pub fn Puzzle.is_solved_by(self, attempt: Series) -> Bool {
+  claim result == every x: Int, y: Int { attempt.now().flock.has(x, y) == @target().has(x, y) }
+
+  proof equal_when_squares_are(attempt.now().flock, @target())
+  attempt.now().flock == @target()
+}

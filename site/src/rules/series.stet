@@ -1,0 +1,103 @@
+// A legal series of charms, and the flock that each of them left.
+import ./charm { Change, Charm, Syllable, changed, differ_by_one_syllable }
+import ./pond { Pond }
+import ./squares { Squares }
+
+// A charm, and the ducks on the pond after it.
+pub data Step { charm: Charm, flock: Squares }
+
+// Step 0 is how the apprentice left things: the ducks that are there, and the last thing that was
+// said. Every later step is one spell. Only this file can write the steps.
+pub type Series {
+  pub readonly pond: Pond,
+  pub readonly vocabulary: List<Syllable>,
+  pub readonly steps: List<Step>,
+}
+  claim @steps.size >= 1
+  claim every i in 1..@steps.size { differ_by_one_syllable(@steps[i - 1].charm, @steps[i].charm) }
+  claim every i in 1..@steps.size {
+    @steps[i].flock == @pond.cast(@steps[i - 1].flock, @steps[i].charm)
+  }
+  // No duck is ever left sitting on a rock, or outside the pond.
+  claim every step in @steps {
+    every x: Int, y: Int {
+      if step.flock.has(x, y) { not @pond.is_rock(x, y) }
+    }
+  }
+
+// Any of these ducks that are on rocks are left out.
+pub fn Series.new(pond: Pond, vocabulary: [Syllable], charm: Charm, ducks: Squares) -> Series {
+  claim result.spells() == 0 and result.now().charm == charm
+
+  var flock = ducks
+  flock.keep_only(pond.water)
+  Series { pond, vocabulary, steps: [Step { charm, flock }] }
+}
+
+pub fn Series.spells(self) -> Int { @steps.size - 1 }
+
+pub fn Series.now(self) -> read Step { @steps[@steps.size - 1] }
+
+// Changes one syllable and casts the charm. Returns false if that isn't a legal change.
+pub fn Series.cast(edit self, change: Change) -> Bool {
+  spec before = old @now().charm
+  claim result
+    == (@vocabulary.has(change.syllable)
+      and 0 <= change.slot < before.size
+      and before[change.slot] != change.syllable)
+  claim if result {
+    @spells() == old @spells() + 1 and @now().charm[change.slot] == change.syllable
+  }
+
+  claim if result { @steps[..@spells()] == old @steps } else { identical(self, old self) }
+  claim identical(self, Series { ..old self, steps: @steps })
+
+  if not @vocabulary.has(change.syllable) { return false }
+  charm = changed(@now().charm, change) else return false
+  flock = @pond.cast(@now().flock, charm)
+  @steps.push(Step { charm, flock })
+  true
+}
+
+// Returns false, and keeps the spells before it, at the first change that isn't legal.
+pub fn Series.cast_all(edit self, changes: [Change]) -> Bool {
+  for change in changes {
+    if not @cast(change) { return false }
+  }
+
+  true
+}
+
+// Takes back every spell after the first `spells`.
+pub fn Series.rewind(edit self, spells: Int) {
+  require 0 <= spells <= @spells()
+  claim @steps == (old @steps)[..spells + 1]
+  claim identical(self, Series { ..old self, steps: @steps })
+
+  @steps.truncate(spells + 1)
+}
+
+// The series as it stood after this many spells.
+pub fn Series.after(self, spells: Int) -> Series {
+  var earlier = self
+  earlier.rewind(spells)
+  earlier
+}
+
+// The change that was made for each spell.
+pub fn Series.changes(self) -> List<Change> {
+  List.filled_by(@spells(), i => change_between(@steps[i].charm, @steps[i + 1].charm))
+}
+
+fn change_between(before: Charm, after: Charm) -> Change {
+  for slot, syllable in after {
+    if before[slot] != syllable { return Change { slot, syllable } }
+  }
+
+  panic("successive charms differ")
+}
+
+// The most ducks that have been on the pond at once.
+pub fn Series.largest_flock(self) -> Int {
+  @steps.map(step => step.flock.count()).max() else panic("a series has a first step")
+}
