@@ -43,5 +43,14 @@ pub fn changed(charm: Charm, change: Change) -> Charm? {
   next
 }
 
+// The first change on the way from one charm to a different one of the same length.
+pub fn change_between(before: Charm, after: Charm) -> Change {
+  for slot, syllable in after {
+    if before[slot] != syllable { return Change { slot, syllable } }
+  }
+
+  panic("the charms differ")
+}
+
 // The charm as it's written, such as "quack-eek-noo".
 pub fn spelling(charm: [Syllable]) -> Text { charm.map(syllable => syllable.name).join("-") }

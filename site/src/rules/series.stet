@@ -1,5 +1,5 @@
 // A legal series of charms, and the flock that each of them left.
-import ./charm { Change, Charm, Syllable, changed, differ_by_one_syllable }
+import ./charm { Change, Charm, Syllable, change_between, changed, differ_by_one_syllable }
 import ./pond { Pond }
 import ./squares { Squares }
 
@@ -87,14 +87,6 @@ pub fn Series.after(self, spells: Int) -> Series {
 // The change that was made for each spell.
 pub fn Series.changes(self) -> List<Change> {
   List.filled_by(@spells(), i => change_between(@steps[i].charm, @steps[i + 1].charm))
-}
-
-fn change_between(before: Charm, after: Charm) -> Change {
-  for slot, syllable in after {
-    if before[slot] != syllable { return Change { slot, syllable } }
-  }
-
-  panic("successive charms differ")
 }
 
 // The most ducks that have been on the pond at once.

@@ -1,0 +1,15 @@
+// All of the lessons, in the order that they're played.
+import ./first_words
+import ./lesson { Chapter, Lesson }
+import ./on_the_rocks
+import ./tongue_twisters
+import ./too_many
+
+pub const chapters: List<Chapter> = [
+  first_words.chapter,
+  tongue_twisters.chapter,
+  on_the_rocks.chapter,
+  too_many.chapter,
+]
+
+pub const lessons: List<Lesson> = chapters.flat_map(chapter => chapter.lessons)
