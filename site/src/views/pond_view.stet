@@ -1,0 +1,36 @@
+// The pond's canvas, which is painted afresh in every frame.
+import browser
+import ../paint/easel { Easel }
+import ../paint/scene { Scene, paint_scene }
+import ../rules/squares { Squares }
+import ../state/play
+
+pub view PondView() {
+  <canvas
+    id="pond"
+    role="img"
+    aria-label="The pond, with {describe(play.series.now().flock)}"
+    on.mount={await keep_painted(element)}
+  ></canvas>
+}
+
+// Says where a flock is, for someone who can't see it.
+pub fn describe(flock: Squares) -> Text {
+  ducks = flock.list()
+  if ducks.is_empty() { return "no ducks" }
+  places = ducks.map(duck => "row {duck.y + 1} column {duck.x + 1}").join(", ")
+  "{ducks.size.with_noun("duck", "ducks")} at {places}"
+}
+
+fn keep_painted(canvas: HTMLCanvasElement) {
+  var easel = Easel(canvas, play.series.pond)
+  loop {
+    seconds = await Window.next_frame() / 1000.0
+    if not easel.suits(canvas, play.series.pond) { easel = Easel(canvas, play.series.pond) }
+    paint_scene(easel, Scene {
+      flock: play.series.now().flock,
+      target: play.puzzle.target(),
+      seconds,
+    })
+  }
+}
