@@ -33,7 +33,7 @@ h1 { margin-inline-end: auto; color: var(--duck); font-size: 1.6rem; white-space
 main {
   display: grid;
   grid-template-columns: 15.5rem minmax(0, calc(100dvh - 5rem)) 20rem;
-  align-items: start;
+  align-items: center;
   justify-content: center;
   align-content: center;
   gap: 1.25rem;
@@ -43,3 +43,22 @@ main {
 .stage { position: relative }
 
 #pond { display: block; width: 100%; height: auto; aspect-ratio: 1 }
+
+.controls {
+  display: grid;
+  grid-template: auto minmax(7rem, 1fr) / minmax(0, 1fr);
+  gap: 0.75rem;
+  height: min(42rem, 100dvh - 5rem);
+  min-height: min-content;
+  padding: 1rem;
+  border: 1px solid var(--edge);
+  border-radius: 16px;
+  background: var(--panel);
+}
+
+/* Each place in a charm has a color. */
+.tint-0 { --tint: #ff9ec4 }
+.tint-1 { --tint: #7fe3ff }
+.tint-2 { --tint: #b9f27c }
+.tint-3 { --tint: #ffb27a }
+.tint-4 { --tint: #c9adff }

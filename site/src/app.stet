@@ -1,8 +1,10 @@
 // Too Many Ducks: a puzzle about a charm that copies every duck at once.
 import site
 import ./state/play
+import ./views/charm_panel { CharmPanel }
 import ./views/pond_view { PondView }
 import ./views/poster { Poster }
+import ./views/spellbook { Spellbook }
 
 const config = site.Config { base: "./" }
 
@@ -12,6 +14,7 @@ view Page() {
     <main>
       <section class="brief"><Poster puzzle={play.puzzle}/></section>
       <section class="stage"><PondView/></section>
+      <section class="controls"><CharmPanel/><Spellbook/></section>
     </main>
   </div>
 }

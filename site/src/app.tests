@@ -1,5 +1,7 @@
 import test_tabs { css, open_tab }
 import ./looking { pond_drawing, poster_drawing }
+import ./playing { cast, charms_cast, duck_counts, pick }
+import ./rules/charm { Syllable }
 
 with test_tabs
 
@@ -8,4 +10,51 @@ test "the page opens on one duck, with the wanted flock pictured and marked by l
   expect pond_drawing(tab, 5) == "..... ..... .oDo. ..... ....."
   expect poster_drawing(tab, 5) == "..... ..... .D.D. ..... ....."
   expect tab.texts(css("figcaption")) == ["2 ducks in 1 spell"]
+}
+
+test "each cast copies the ducks, and is written in the spellbook" {
+  tab = open_tab("/")
+  cast(tab, 2, :wad)
+  expect pond_drawing(tab, 5) == "..... ..... .@Do. ..... ....."
+  cast(tab, 1, :eek)
+  expect pond_drawing(tab, 5) == "..... ..... D@D@. ..... ....."
+  expect charms_cast(tab) == ["quack-eek", "quack-wad", "eek-wad"]
+  expect duck_counts(tab) == ["1 duck", "2 ducks", "4 ducks"]
+  expect tab.is_visible("Spells: 2 of 1")
+}
+
+test "nothing can be cast until exactly one syllable has changed" {
+  tab = open_tab("/")
+  expect tab.is_disabled("Cast")
+  pick(tab, 1, :wad)
+  expect tab.texts(css("#cast")) == ["Wad-eek!"]
+
+  // Turning to the second syllable puts the first one back.
+  pick(tab, 2, :quack)
+  expect tab.texts(css("#cast")) == ["Quack-quack!"]
+  pick(tab, 2, :eek)
+  expect tab.is_disabled("Cast")
+}
+
+test "a double click on Cast casts once" {
+  tab = open_tab("/")
+  pick(tab, 2, :wad)
+  tab.double_click("Cast")
+  expect charms_cast(tab) == ["quack-eek", "quack-wad"]
+}
+
+test "spells can be taken back one at a time, from the spellbook, or all at once" {
+  tab = open_tab("/")
+  expect tab.is_disabled("Undo") and tab.is_disabled("Restart")
+  for (place, syllable) in [(2, Syllable.wad), (1, :eek), (1, :quack), (2, :eek)] {
+    cast(tab, place, syllable)
+  }
+
+  pick(tab, 1, :wad)
+  tab.click("Undo")
+  expect charms_cast(tab).size == 4 and tab.is_disabled("Cast")
+  tab.click("Go back to spell 1: quack-wad, 2 ducks")
+  expect pond_drawing(tab, 5) == "..... ..... .@Do. ..... ....."
+  tab.click("Restart")
+  expect pond_drawing(tab, 5) == "..... ..... .oDo. ..... ....."
 }

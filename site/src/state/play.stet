@@ -1,5 +1,50 @@
-// The game that's being played.
+// The game that's being played, and the change that the player has in mind.
 import ../lessons/book
+import ../rules/charm { Change, Charm, Syllable, changed }
 
 pub var puzzle = book.lessons[0].puzzle()
 pub var series = book.lessons[0].puzzle().start()
+
+// Which syllable of the charm is being changed, and what's been picked to take its place.
+pub var slot = 0
+pub var picked: Syllable? = none
+
+pub live is_solved = @puzzle.is_solved_by(@series)
+
+// The charm that Cast would say.
+pub live next_charm: Charm? = charm_with(@picked)
+
+fn charm_with(syllable: Syllable?) -> Charm? {
+  changed(@series.now().charm, Change { slot: @slot, syllable: try syllable })
+}
+
+// Only one syllable may change, so moving to another forgets what was picked for this one.
+pub fn choose_slot(chosen: Int) {
+  if @is_solved or chosen == @slot or not (0 <= chosen < @series.now().charm.size) { return }
+  @slot = chosen
+  @picked = none
+}
+
+// Picking the syllable that was there already puts the charm back as it was.
+pub fn pick(syllable: Syllable) {
+  if @is_solved or not @series.vocabulary.has(syllable) { return }
+  @picked = if charm_with(syllable) is none { none } else { syllable }
+}
+
+pub fn cast() {
+  syllable = @picked else return
+  if not @series.cast(Change { slot: @slot, syllable }) {
+    panic("only a legal change can be picked")
+  }
+
+  @picked = none
+}
+
+// Takes back every spell after the first `spells`.
+pub fn rewind(spells: Int) {
+  if not (0 <= spells < @series.spells()) { return }
+  @series.rewind(spells)
+  @picked = none
+}
+
+pub fn undo() { rewind(@series.spells() - 1) }

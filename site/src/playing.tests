@@ -1,0 +1,18 @@
+// The steps that a player takes, for the page tests.
+import test_tabs { BrowserTab, css }
+import ./rules/charm { Syllable }
+
+// `place` counts from 1, as it does on the page.
+pub fn pick(tab: BrowserTab, place: Int, syllable: Syllable) {
+  tab.click(css(".tile:nth-child({place})"))
+  tab.click("Say {syllable.name}, {syllable.heading}")
+}
+
+pub fn cast(tab: BrowserTab, place: Int, syllable: Syllable) {
+  pick(tab, place, syllable)
+  tab.click("Cast")
+}
+
+pub fn charms_cast(tab: BrowserTab) -> List<Text> { tab.texts(css(".spellbook .words")) }
+
+pub fn duck_counts(tab: BrowserTab) -> List<Text> { tab.texts(css(".spellbook .ducks")) }
