@@ -32,7 +32,7 @@ h1 { margin-inline-end: auto; color: var(--duck); font-size: 1.6rem; white-space
 
 main {
   display: grid;
-  grid-template-columns: 15.5rem minmax(0, calc(100dvh - 5rem)) 20rem;
+  grid-template-columns: 15.5rem minmax(0, calc(100dvh - 7.5rem)) 20rem;
   align-items: center;
   justify-content: center;
   align-content: center;

@@ -5,6 +5,7 @@ import ./views/charm_panel { CharmPanel }
 import ./views/pond_view { PondView }
 import ./views/poster { Poster }
 import ./views/spellbook { Spellbook }
+import ./views/tally { Tally }
 
 const config = site.Config { base: "./" }
 
@@ -13,7 +14,7 @@ view Page() {
     <header><h1>"Too Many Ducks"</h1></header>
     <main>
       <section class="brief"><Poster puzzle={play.puzzle}/></section>
-      <section class="stage"><PondView/></section>
+      <section class="stage"><PondView/><Tally/></section>
       <section class="controls"><CharmPanel/><Spellbook/></section>
     </main>
   </div>

@@ -1,6 +1,6 @@
 import test_tabs { css, open_tab }
 import ./looking { pond_drawing, poster_drawing }
-import ./playing { cast, charms_cast, duck_counts, pick }
+import ./playing { cast, charms_cast, duck_counts, pick, tally }
 import ./rules/charm { Syllable }
 
 with test_tabs
@@ -57,4 +57,38 @@ test "spells can be taken back one at a time, from the spellbook, or all at once
   expect pond_drawing(tab, 5) == "..... ..... .@Do. ..... ....."
   tab.click("Restart")
   expect pond_drawing(tab, 5) == "..... ..... .oDo. ..... ....."
+}
+
+test "the forecast shows where copies will land and cancel, and adds them up" {
+  tab = open_tab("/")
+  cast(tab, 2, :wad)
+  expect tally(tab) == "1 of 2 lily pads filled, 1 stray duck"
+  pick(tab, 2, :eek)
+  expect pond_drawing(tab, 5) == "..... ..... .@xg. ..... ....."
+  expect tally(tab) == "4 copies − 2 in pairs = 2 ducks"
+}
+
+test "resting on a syllable tries it out, without picking it" {
+  tab = open_tab("/")
+  tab.hover("Say wad, left")
+  expect pond_drawing(tab, 5) == "..... ..... .g.g. ..... ....."
+  expect tally(tab) == "2 copies = 2 ducks" and tab.is_disabled("Cast")
+  tab.hover(css("h1"))
+  expect pond_drawing(tab, 5) == "..... ..... .oDo. ..... ....."
+}
+
+test "copies that would land on the bank are counted as lost" {
+  tab = open_tab("/")
+  cast(tab, 2, :wad)
+  cast(tab, 1, :eek)
+  pick(tab, 2, :quack)
+  expect tally(tab) == "8 copies − 6 in pairs = 2 ducks"
+  pick(tab, 1, :quack)
+  expect tally(tab) == "8 copies − 6 in pairs − 1 on rocks = 1 duck"
+}
+
+test "a player who has lost every duck is told what to do" {
+  tab = open_tab("/")
+  cast(tab, 1, :eek)
+  expect tally(tab) == "Not a duck left. Undo will bring them back."
 }

@@ -4,6 +4,7 @@ import ./paint/layout { Layout }
 import ./rules/squares { Square }
 
 // `D` is a duck, `@` is a duck on a lily pad, `o` is an empty pad, `#` is a rock and `.` is water.
+// In a forecast, `g` is a duck that's to come, and `x` is where copies won't survive.
 pub fn pond_drawing(tab: BrowserTab, side: Int) -> Text {
   wait(50ms)
   layout = Layout { side }
@@ -18,7 +19,12 @@ pub fn pond_drawing(tab: BrowserTab, side: Int) -> Text {
       is_green(tab.color_at(css("#pond"), x + across * cell, y + down * cell))
     })
 
-    if body.r > 220 and body.b < 110 {
+    middle = tab.color_at(css("#pond"), x, y)
+    if middle.r == 255 and middle.b > 130 {
+      "x"
+    } else if body.r > 170 and body.b > 200 {
+      "g"
+    } else if body.r > 220 and body.b < 110 {
       if has_pad { "@" } else { "D" }
     } else if (body.r - body.g).abs() < 12 and body.b < 170 {
       "#"

@@ -16,3 +16,5 @@ pub fn cast(tab: BrowserTab, place: Int, syllable: Syllable) {
 pub fn charms_cast(tab: BrowserTab) -> List<Text> { tab.texts(css(".spellbook .words")) }
 
 pub fn duck_counts(tab: BrowserTab) -> List<Text> { tab.texts(css(".spellbook .ducks")) }
+
+pub fn tally(tab: BrowserTab) -> Text { tab.texts(css(".tally")).join("") }

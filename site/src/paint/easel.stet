@@ -2,7 +2,7 @@
 import browser
 import ../rules/pond { Pond }
 import ./brush { Pen, pen_of, sheet }
-import ./figures { Plumage, paint_duck, yellow }
+import ./figures { Plumage, ghostly, paint_duck, yellow }
 import ./layout { Layout, picture_size }
 import ./scenery { paint_scenery }
 
@@ -25,6 +25,7 @@ pub data Easel {
   layout: Layout,
   scenery: HTMLCanvasElement,
   duck: Sprite,
+  ghost: Sprite,
 }
 
 // How many pixels of the screen the canvas covers, from side to side.
@@ -51,6 +52,7 @@ pub fn Easel.new(canvas: HTMLCanvasElement, pond: Pond) -> Easel {
     layout: Layout { side: pond.side },
     scenery: backdrop.canvas,
     duck: Sprite.duck(sprite_pixels, yellow),
+    ghost: Sprite.duck(sprite_pixels, ghostly),
   }
 }
 

@@ -6,6 +6,7 @@ import ./brush { Pen, disc, oval }
 pub data Plumage { body: Str, wing: Str, beak: Str = "#ff8a3c", eye: Str = "#2a1c12" }
 
 pub const yellow = Plumage { body: "#ffd84a", wing: "#f0ae25" }
+pub const ghostly = Plumage { body: "#eaf8ff", wing: "#b5dcf2", beak: "#b5dcf2", eye: "#2b5f86" }
 
 pub fn paint_duck(pen: Pen, plumage: Plumage) {
   pen.fill_style = plumage.body

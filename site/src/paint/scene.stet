@@ -1,17 +1,20 @@
 // Paints one frame of the pond.
 import browser
 import math { tau }
+import ../rules/outcome { Outcome }
 import ../rules/squares { Square, Squares }
 import ./brush { Point, disc, oval, placed, scatter }
 import ./easel { Easel }
 import ./figures { paint_blossom, paint_lily_pad }
+import ./forecast { paint_forecast }
 
-pub data Scene { flock: Squares, target: Squares, seconds: F64 }
+pub data Scene { flock: Squares, target: Squares, forecast: Outcome?, seconds: F64 }
 
 pub fn paint_scene(easel: Easel, scene: Scene) {
   easel.start_frame()
   paint_target(easel, scene)
-  for square in scene.flock.list() { paint_swimmer(easel, square, scene.seconds) }
+  paint_flock(easel, scene)
+  if scene.forecast is some(outcome) { paint_forecast(easel, scene.flock, outcome) }
   paint_fireflies(easel, scene.seconds)
 }
 
@@ -25,6 +28,17 @@ fn paint_target(easel: Easel, scene: Scene) {
       }
     })
   }
+}
+
+// While there's a forecast, the ducks whose squares are about to be empty fade.
+fn paint_flock(easel: Easel, scene: Scene) {
+  staying = scene.forecast.map(outcome => outcome.survivors())
+  for square in scene.flock.list() {
+    easel.pen.global_alpha = if staying?.has(square) else true { 1.0 } else { 0.3 }
+    paint_swimmer(easel, square, scene.seconds)
+  }
+
+  easel.pen.global_alpha = 1
 }
 
 fn paint_swimmer(easel: Easel, square: Square, seconds: F64) {

@@ -1,6 +1,7 @@
 // The game that's being played, and the change that the player has in mind.
 import ../lessons/book
 import ../rules/charm { Change, Charm, Syllable, changed }
+import ../rules/outcome { Outcome }
 
 pub var puzzle = book.lessons[0].puzzle()
 pub var series = book.lessons[0].puzzle().start()
@@ -9,10 +10,17 @@ pub var series = book.lessons[0].puzzle().start()
 pub var slot = 0
 pub var picked: Syllable? = none
 
+// The syllable that a mouse is resting on, which is tried out without being picked.
+var hovered: Syllable? = none
+
 pub live is_solved = @puzzle.is_solved_by(@series)
 
 // The charm that Cast would say.
 pub live next_charm: Charm? = charm_with(@picked)
+
+// What the charm that's being tried out would do.
+pub live forecast: Outcome? = charm_with(if @hovered is none { @picked } else { @hovered })
+  .map(charm => Outcome(@series.pond, @series.now().flock, charm))
 
 fn charm_with(syllable: Syllable?) -> Charm? {
   changed(@series.now().charm, Change { slot: @slot, syllable: try syllable })
@@ -28,7 +36,12 @@ pub fn choose_slot(chosen: Int) {
 // Picking the syllable that was there already puts the charm back as it was.
 pub fn pick(syllable: Syllable) {
   if @is_solved or not @series.vocabulary.has(syllable) { return }
+  @hovered = none
   @picked = if charm_with(syllable) is none { none } else { syllable }
+}
+
+pub fn hover(syllable: Syllable?) {
+  @hovered = if @is_solved { none } else { syllable }
 }
 
 pub fn cast() {
@@ -37,14 +50,19 @@ pub fn cast() {
     panic("only a legal change can be picked")
   }
 
-  @picked = none
+  forget_change()
 }
 
 // Takes back every spell after the first `spells`.
 pub fn rewind(spells: Int) {
   if not (0 <= spells < @series.spells()) { return }
   @series.rewind(spells)
-  @picked = none
+  forget_change()
 }
 
 pub fn undo() { rewind(@series.spells() - 1) }
+
+fn forget_change() {
+  @picked = none
+  @hovered = none
+}

@@ -64,6 +64,8 @@ view Choice(syllable: Syllable, charm: [Syllable]) {
     aria-pressed={charm.get(play.slot) == syllable}
     disabled={play.is_solved}
     on.click={play.pick(syllable)}
+    on.pointerenter={if not event.touch { play.hover(syllable) }}
+    on.pointerleave={play.hover(none)}
   >
     <Arrow syllable={syllable}/>
     {syllable.name}

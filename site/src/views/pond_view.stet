@@ -30,6 +30,7 @@ fn keep_painted(canvas: HTMLCanvasElement) {
     paint_scene(easel, Scene {
       flock: play.series.now().flock,
       target: play.puzzle.target(),
+      forecast: play.forecast,
       seconds,
     })
   }
