@@ -28,7 +28,7 @@ body { background: radial-gradient(ellipse at 50% 45%, #16304a, #0b1428 75%) fix
   padding-inline: 1.5rem;
 }
 
-h1 { margin-inline-end: auto; color: var(--duck); font-size: 1.6rem; white-space: nowrap }
+h1 { margin: 0 auto 0 0; color: var(--duck); font-size: 1.6rem; white-space: nowrap }
 
 main {
   display: grid;

@@ -1,5 +1,5 @@
-import test_tabs { css, open_tab }
-import ./looking { pond_drawing, poster_drawing }
+import test_tabs { css, open_tab, wait }
+import ./looking { pond_drawing, pond_drawing_now, poster_drawing }
 import ./playing { cast, charms_cast, duck_counts, pick, tally }
 import ./rules/charm { Syllable }
 
@@ -27,11 +27,11 @@ test "nothing can be cast until exactly one syllable has changed" {
   tab = open_tab("/")
   expect tab.is_disabled("Cast")
   pick(tab, 1, :wad)
-  expect tab.texts(css("#cast")) == ["Wad-eek!"]
+  expect tab.is_enabled("Cast") and tab.is_visible("Syllable 1: wad")
 
   // Turning to the second syllable puts the first one back.
   pick(tab, 2, :quack)
-  expect tab.texts(css("#cast")) == ["Quack-quack!"]
+  expect tab.is_visible("Syllable 1: quack") and tab.is_visible("Syllable 2: quack")
   pick(tab, 2, :eek)
   expect tab.is_disabled("Cast")
 }
@@ -91,4 +91,20 @@ test "a player who has lost every duck is told what to do" {
   tab = open_tab("/")
   cast(tab, 1, :eek)
   expect tally(tab) == "Not a duck left. Undo will bring them back."
+}
+
+test "a cast takes a moment to play out, and Undo in the middle of it puts the pond straight back" {
+  tab = open_tab("/")
+  cast(tab, 2, :wad)
+  wait(300ms)
+  expect not pond_drawing_now(tab, 5).contains("@")
+  tab.click("Undo")
+  expect pond_drawing_now(tab, 5) == "..... ..... .oDo. ..... ....."
+}
+
+test "with reduced motion, the new flock is there at once" {
+  tab = open_tab("/")
+  tab.set_reduced_motion(true)
+  cast(tab, 2, :wad)
+  expect pond_drawing_now(tab, 5) == "..... ..... .@Do. ..... ....."
 }

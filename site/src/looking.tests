@@ -2,10 +2,17 @@
 import test_tabs { BrowserTab, TestColor, css, wait }
 import ./paint/layout { Layout }
 import ./rules/squares { Square }
+import ./state/motion { cast_length }
 
 // `D` is a duck, `@` is a duck on a lily pad, `o` is an empty pad, `#` is a rock and `.` is water.
 // In a forecast, `g` is a duck that's to come, and `x` is where copies won't survive.
 pub fn pond_drawing(tab: BrowserTab, side: Int) -> Text {
+  wait(cast_length + 100ms)
+  pond_drawing_now(tab, side)
+}
+
+// The same, without waiting for a cast to play out.
+pub fn pond_drawing_now(tab: BrowserTab, side: Int) -> Text {
   wait(50ms)
   layout = Layout { side }
   pixel = tab.bounding_box(css("#pond")).width / 1000.0

@@ -2,7 +2,7 @@
 import browser
 import ../rules/pond { Pond }
 import ./brush { Pen, pen_of, sheet }
-import ./figures { Plumage, ghostly, paint_duck, yellow }
+import ./figures { Plumage, ghostly, paint_duck, tints, yellow }
 import ./layout { Layout, picture_size }
 import ./scenery { paint_scenery }
 
@@ -26,6 +26,7 @@ pub data Easel {
   scenery: HTMLCanvasElement,
   duck: Sprite,
   ghost: Sprite,
+  copies: List<Sprite>,
 }
 
 // How many pixels of the screen the canvas covers, from side to side.
@@ -53,6 +54,7 @@ pub fn Easel.new(canvas: HTMLCanvasElement, pond: Pond) -> Easel {
     scenery: backdrop.canvas,
     duck: Sprite.duck(sprite_pixels, yellow),
     ghost: Sprite.duck(sprite_pixels, ghostly),
+    copies: tints.map(tint => Sprite.duck(sprite_pixels, tint)),
   }
 }
 

@@ -8,6 +8,15 @@ pub data Plumage { body: Str, wing: Str, beak: Str = "#ff8a3c", eye: Str = "#2a1
 pub const yellow = Plumage { body: "#ffd84a", wing: "#f0ae25" }
 pub const ghostly = Plumage { body: "#eaf8ff", wing: "#b5dcf2", beak: "#b5dcf2", eye: "#2b5f86" }
 
+// A copy in flight has the color of its syllable's tile, as the `tint-` classes in style.css do.
+pub const tints = [
+  Plumage { body: "#ff9ec4", wing: "#e670a0" },
+  Plumage { body: "#7fe3ff", wing: "#45b8e0" },
+  Plumage { body: "#b9f27c", wing: "#86c947" },
+  Plumage { body: "#ffb27a", wing: "#e88a45" },
+  Plumage { body: "#c9adff", wing: "#a07fe8" },
+]
+
 pub fn paint_duck(pen: Pen, plumage: Plumage) {
   pen.fill_style = plumage.body
   pen.begin_path()

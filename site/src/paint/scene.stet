@@ -4,17 +4,29 @@ import math { tau }
 import ../rules/outcome { Outcome }
 import ../rules/squares { Square, Squares }
 import ./brush { Point, disc, oval, placed, scatter }
+import ./casting { Casting, paint_casting }
 import ./easel { Easel }
 import ./figures { paint_blossom, paint_lily_pad }
 import ./forecast { paint_forecast }
 
-pub data Scene { flock: Squares, target: Squares, forecast: Outcome?, seconds: F64 }
+pub data Scene {
+  flock: Squares,
+  target: Squares,
+  forecast: Outcome?,
+  casting: Casting?,
+  seconds: F64,
+}
 
 pub fn paint_scene(easel: Easel, scene: Scene) {
   easel.start_frame()
   paint_target(easel, scene)
-  paint_flock(easel, scene)
-  if scene.forecast is some(outcome) { paint_forecast(easel, scene.flock, outcome) }
+  if scene.casting is some(casting) {
+    paint_casting(easel, casting)
+  } else {
+    paint_flock(easel, scene)
+    if scene.forecast is some(outcome) { paint_forecast(easel, scene.flock, outcome) }
+  }
+
   paint_fireflies(easel, scene.seconds)
 }
 
@@ -23,7 +35,7 @@ fn paint_target(easel: Easel, scene: Scene) {
   for square in scene.target.list() {
     placed(pen, easel.layout.center(square), easel.layout.scale(), () => {
       paint_lily_pad(pen, scatter(square.x, square.y))
-      if scene.flock.has(square.x, square.y) {
+      if scene.casting is none and scene.flock.has(square.x, square.y) {
         placed(pen, Point { x: -27.0, y: -28.0 }, 1.0, () => paint_blossom(pen))
       }
     })

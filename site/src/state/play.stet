@@ -2,6 +2,7 @@
 import ../lessons/book
 import ../rules/charm { Change, Charm, Syllable, changed }
 import ../rules/outcome { Outcome }
+import ./motion
 
 pub var puzzle = book.lessons[0].puzzle()
 pub var series = book.lessons[0].puzzle().start()
@@ -36,6 +37,7 @@ pub fn choose_slot(chosen: Int) {
 // Picking the syllable that was there already puts the charm back as it was.
 pub fn pick(syllable: Syllable) {
   if @is_solved or not @series.vocabulary.has(syllable) { return }
+  motion.cut_short()
   @hovered = none
   @picked = if charm_with(syllable) is none { none } else { syllable }
 }
@@ -46,17 +48,20 @@ pub fn hover(syllable: Syllable?) {
 
 pub fn cast() {
   syllable = @picked else return
+  before = @series.now().flock
   if not @series.cast(Change { slot: @slot, syllable }) {
     panic("only a legal change can be picked")
   }
 
   forget_change()
+  motion.show(Outcome(@series.pond, before, @series.now().charm))
 }
 
 // Takes back every spell after the first `spells`.
 pub fn rewind(spells: Int) {
   if not (0 <= spells < @series.spells()) { return }
   @series.rewind(spells)
+  motion.cut_short()
   forget_change()
 }
 

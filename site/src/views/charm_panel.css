@@ -4,6 +4,7 @@ h3 {
   display: flex;
   align-items: center;
   gap: 0.5rem;
+  margin: 0;
   color: var(--quiet);
   font: 600 0.875rem var(--font-sans);
 }
@@ -26,6 +27,7 @@ h3 {
   display: grid;
   place-content: center;
   justify-items: center;
+  gap: 1px;
   padding: 0;
   border-radius: var(--radius);
   font: italic 700 1.05rem / 1.15 var(--font-heading);
@@ -67,5 +69,4 @@ del { font-size: 0.75rem; line-height: 1; opacity: 0.75 }
 .dots { position: absolute; inset: 0.25rem auto 0.25rem 0.3rem; display: flex; flex-flow: column wrap; gap: 2px }
 .dots i { width: 0.55rem; height: 0.55rem; border-radius: 50%; background: var(--tint) }
 
-.cast { height: 3rem; margin-top: 0.25rem; padding-inline: 0.5rem; font: italic 700 1.15rem var(--font-heading) }
-.spoken::first-letter { text-transform: uppercase }
+.cast { height: 3rem; margin-top: 0.25rem; padding-inline: 0.5rem; font: 700 1.25rem var(--font-heading) }

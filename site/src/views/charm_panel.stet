@@ -1,6 +1,6 @@
 // The controls for changing one syllable of the charm, and casting it.
 import icons { Icon }
-import ../rules/charm { Syllable, spelling }
+import ../rules/charm { Syllable }
 import ../state/play
 import ./arrow { Arrow }
 
@@ -25,16 +25,11 @@ pub view CharmPanel() {
     <button
       id="cast"
       class="primary cast"
-      aria-label="Cast"
       disabled={play.next_charm is none}
       on.click={play.cast()}
     >
       <Icon name={icons.wand_sparkles}/>
-      if play.next_charm is some(next) {
-        <span class="spoken">"{spelling(next)}!"</span>
-      } else {
-        "Cast"
-      }
+      "Cast"
     </button>
   </div>
 }

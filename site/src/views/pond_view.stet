@@ -3,6 +3,7 @@ import browser
 import ../paint/easel { Easel }
 import ../paint/scene { Scene, paint_scene }
 import ../rules/squares { Squares }
+import ../state/motion
 import ../state/play
 
 pub view PondView() {
@@ -25,13 +26,18 @@ pub fn describe(flock: Squares) -> Text {
 fn keep_painted(canvas: HTMLCanvasElement) {
   var easel = Easel(canvas, play.series.pond)
   loop {
-    seconds = await Window.next_frame() / 1000.0
+    now = await Window.next_frame()
     if not easel.suits(canvas, play.series.pond) { easel = Easel(canvas, play.series.pond) }
-    paint_scene(easel, Scene {
-      flock: play.series.now().flock,
-      target: play.puzzle.target(),
-      forecast: play.forecast,
-      seconds,
-    })
+    paint_scene(easel, scene_at(if motion.prefers_stillness() { 0.0 } else { now / 1000.0 }))
+  }
+}
+
+fn scene_at(seconds: F64) -> Scene {
+  Scene {
+    flock: play.series.now().flock,
+    target: play.puzzle.target(),
+    forecast: play.forecast,
+    casting: motion.casting,
+    seconds,
   }
 }

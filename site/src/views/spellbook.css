@@ -1,6 +1,6 @@
 .spellbook { display: grid; grid-template-rows: auto minmax(0, 1fr); gap: 0.25rem; min-height: 0 }
 .row { --gap: 0 }
-h3 { font: 600 0.95rem var(--font-sans) }
+h3 { margin: 0; font: 600 0.95rem var(--font-sans) }
 h3.over { color: #ffb38a }
 
 ol { margin: 0; padding: 0; overflow-y: auto; list-style: none; scrollbar-width: thin }
