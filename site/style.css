@@ -62,3 +62,10 @@ main {
 .tint-2 { --tint: #b9f27c }
 .tint-3 { --tint: #ffb27a }
 .tint-4 { --tint: #c9adff }
+
+.star-total { display: flex; align-items: center; gap: 0.3rem; margin-inline: 0.5rem; font-weight: 600 }
+.star-total svg { color: var(--duck); fill: currentColor }
+
+.brief { display: grid; gap: 1rem }
+.brief hgroup p { margin: 0; color: var(--quiet); font-size: 0.85rem }
+.brief h2 { margin: 0; font-size: 1.7rem; line-height: 1.15 }

@@ -1,21 +1,66 @@
 // Too Many Ducks: a puzzle about a charm that copies every duck at once.
+import icons { Icon }
+import router
 import site
+import widgets/toasts
+import ./state/motion
 import ./state/play
+import ./state/progress
+import ./state/travel
 import ./views/charm_panel { CharmPanel }
+import ./views/pond_list { PondList }
 import ./views/pond_view { PondView }
 import ./views/poster { Poster }
 import ./views/spellbook { Spellbook }
 import ./views/tally { Tally }
+import ./views/victory { Victory }
 
 const config = site.Config { base: "./" }
 
+var shows_ponds = false
+
+task navigate {
+  restart on router.url
+
+  travel.follow_address()
+}
+
 view Page() {
   <div class="page dark">
-    <header><h1>"Too Many Ducks"</h1></header>
+    <title>"{play.outing.title} · Too Many Ducks"</title>
+    <Masthead/>
     <main>
-      <section class="brief"><Poster puzzle={play.puzzle}/></section>
+      <section class="brief">
+        <hgroup><p>{play.outing.heading}</p><h2>{play.outing.title}</h2></hgroup>
+        <Poster puzzle={play.puzzle}/>
+      </section>
       <section class="stage"><PondView/><Tally/></section>
-      <section class="controls"><CharmPanel/><Spellbook/></section>
+      <section class="controls">
+        if play.is_solved and motion.casting is none {
+          <Victory puzzle={play.puzzle}/>
+        } else {
+          <CharmPanel/>
+        }
+        <Spellbook/>
+      </section>
     </main>
+    if @shows_ponds { <PondList on.close={@shows_ponds = false}/> }
+    <toasts.ToastList/>
   </div>
+}
+
+view Masthead() {
+  <header>
+    <h1>"Too Many Ducks"</h1>
+    <span
+      class="star-total"
+      role="img"
+      aria-label="{progress.lesson_stars.with_noun("star", "stars")} from lessons"
+    >
+      <Icon name={icons.star}/>"{progress.lesson_stars}"
+    </span>
+    <button class="ghost" aria-label="Ponds" on.click={@shows_ponds = true}>
+      <Icon name={icons.map}/><span class="wide-only">"Ponds"</span>
+    </button>
+  </header>
 }

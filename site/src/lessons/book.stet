@@ -13,3 +13,7 @@ pub const chapters: List<Chapter> = [
 ]
 
 pub const lessons: List<Lesson> = chapters.flat_map(chapter => chapter.lessons)
+
+pub fn chapter_of(lesson: Lesson) -> read Chapter {
+  chapters.first_where(chapter => chapter.lessons.has(lesson)) else panic("it's from the book")
+}

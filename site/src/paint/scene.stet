@@ -47,17 +47,26 @@ fn paint_flock(easel: Easel, scene: Scene) {
   staying = scene.forecast.map(outcome => outcome.survivors())
   for square in scene.flock.list() {
     easel.pen.global_alpha = if staying?.has(square) else true { 1.0 } else { 0.3 }
-    paint_swimmer(easel, square, scene.seconds)
+    paint_swimmer(easel, square, scene.seconds, scene.flock == scene.target)
   }
 
   easel.pen.global_alpha = 1
 }
 
-fn paint_swimmer(easel: Easel, square: Square, seconds: F64) {
+fn paint_swimmer(easel: Easel, square: Square, seconds: F64, is_glad: Bool) {
   pen = easel.pen
   phase = seconds * 2.2 + tau * scatter(square.x, square.y, 1)
   placed(pen, easel.layout.center(square), easel.layout.scale(), () => {
     oval(pen, -1.0, 26.0, 35.0 + 2.0 * phase.sin(), 8.0, "rgb(4 24 48 / 0.3)")
+
+    // When the flock is right, a wave of hops runs across it.
+    if is_glad {
+      pen.translate(
+        0,
+        -16.0 * max((seconds * 4.0 - F64(square.x + square.y) * 0.5).sin(), 0.0).powi(3),
+      )
+    }
+
     pen.translate(0, 1.8 * phase.sin())
     pen.rotate(0.05 * (phase * 0.7).cos())
     easel.duck.stamp(pen)

@@ -1,11 +1,14 @@
 // The game that's being played, and the change that the player has in mind.
-import ../lessons/book
+import ../outing { Outing }
 import ../rules/charm { Change, Charm, Syllable, changed }
 import ../rules/outcome { Outcome }
+import ../rules/score { stars_for }
 import ./motion
+import ./progress
 
-pub var puzzle = book.lessons[0].puzzle()
-pub var series = book.lessons[0].puzzle().start()
+pub var outing = first_outing()
+pub var series = first_outing().puzzle.start()
+pub var had_hint = false
 
 // Which syllable of the charm is being changed, and what's been picked to take its place.
 pub var slot = 0
@@ -14,6 +17,7 @@ pub var picked: Syllable? = none
 // The syllable that a mouse is resting on, which is tried out without being picked.
 var hovered: Syllable? = none
 
+pub live puzzle = @outing.puzzle
 pub live is_solved = @puzzle.is_solved_by(@series)
 
 // The charm that Cast would say.
@@ -23,8 +27,19 @@ pub live next_charm: Charm? = charm_with(@picked)
 pub live forecast: Outcome? = charm_with(if @hovered is none { @picked } else { @hovered })
   .map(charm => Outcome(@series.pond, @series.now().flock, charm))
 
+fn first_outing() -> Outing { Outing.to(:lesson(1)) else panic("there's a first lesson") }
+
 fn charm_with(syllable: Syllable?) -> Charm? {
   changed(@series.now().charm, Change { slot: @slot, syllable: try syllable })
+}
+
+pub fn begin(next: Outing) {
+  @outing = next
+  @series = next.puzzle.start()
+  @had_hint = false
+  @slot = 0
+  forget_change()
+  motion.cut_short()
 }
 
 // Only one syllable may change, so moving to another forgets what was picked for this one.
@@ -55,6 +70,11 @@ pub fn cast() {
 
   forget_change()
   motion.show(Outcome(@series.pond, before, @series.now().charm))
+
+  // The stars are saved now, in case the player leaves before the copies have landed.
+  if @is_solved {
+    progress.record(@outing.title, stars_for(@series.spells(), @puzzle.par(), @had_hint))
+  }
 }
 
 // Takes back every spell after the first `spells`.

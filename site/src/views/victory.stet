@@ -1,0 +1,35 @@
+// Takes the charm's place once the wanted flock is on the pond.
+import icons { Icon }
+import ../rules/puzzle { Puzzle }
+import ../rules/score { stars_for }
+import ../state/play
+import ./stars { StarRow }
+
+pub view Victory(puzzle: Puzzle) {
+  spells = play.series.spells()
+
+  <div class="victory">
+    <h3>"Just enough ducks!"</h3>
+    <div class="prize"><StarRow stars={stars_for(spells, puzzle.par(), play.had_hint)}/></div>
+    <ul>
+      <Feat is_done={true}>"The wanted flock"</Feat>
+      <Feat is_done={spells <= puzzle.par()}>
+        "{spells.with_noun("spell", "spells")}, with a par of {puzzle.par()}"
+      </Feat>
+      <Feat is_done={not play.had_hint}>
+        if play.had_hint { "With a hint" } else { "Without a hint" }
+      </Feat>
+    </ul>
+    if play.outing.place.next() is some(next) {
+      <a class="button primary" href={next.address()} autofocus>
+        "Next pond"<Icon name={icons.arrow_right}/>
+      </a>
+    }
+  </div>
+}
+
+view Feat(is_done: Bool, children: view()) {
+  <li class.done={is_done}>
+    <Icon name={if is_done { icons.check } else { icons.x }}/>children()
+  </li>
+}
