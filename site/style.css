@@ -48,7 +48,7 @@ main {
   display: grid;
   grid-template: auto minmax(7rem, 1fr) / minmax(0, 1fr);
   gap: 0.75rem;
-  height: min(42rem, 100dvh - 5rem);
+  height: min(39rem, 100dvh - 5rem);
   min-height: min-content;
   padding: 1rem;
   border: 1px solid var(--edge);
@@ -68,4 +68,4 @@ main {
 
 .brief { display: grid; gap: 1rem }
 .brief hgroup p { margin: 0; color: var(--quiet); font-size: 0.85rem }
-.brief h2 { margin: 0; font-size: 1.7rem; line-height: 1.15 }
+.brief h2 { margin: 0; font: 700 1.7rem / 1.15 var(--font-heading) }

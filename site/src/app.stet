@@ -7,6 +7,7 @@ import ./state/motion
 import ./state/play
 import ./state/progress
 import ./state/travel
+import ./views/apprentice { Apprentice }
 import ./views/charm_panel { CharmPanel }
 import ./views/pond_list { PondList }
 import ./views/pond_view { PondView }
@@ -33,6 +34,7 @@ view Page() {
       <section class="brief">
         <hgroup><p>{play.outing.heading}</p><h2>{play.outing.title}</h2></hgroup>
         <Poster puzzle={play.puzzle}/>
+        <Apprentice/>
       </section>
       <section class="stage"><PondView/><Tally/></section>
       <section class="controls">

@@ -50,9 +50,9 @@ fn paint_landing(easel: Easel, landing: Landing, age: F64) {
   placed(pen, easel.layout.center(landing.square), easel.layout.scale(), () => {
     pen.global_alpha = 1.0 - age * age
     if landing.is_rock {
-      paint_puff(pen, seed, age, "#c9bfb4")
+      paint_puff(pen, seed, age, "rgb(214 196 176 / 0.7)")
     } else if landing.pairs() > 0 {
-      paint_puff(pen, seed, age, "#ffe9f2")
+      paint_puff(pen, seed, age, "rgb(255 236 246 / 0.7)")
       paint_feathers(pen, seed, age)
     } else {
       ring(pen, 0.0, 8.0, 26.0 + 30.0 * age, 4.0 * (1.0 - age) + 0.5, "#bfeaff")
@@ -68,10 +68,11 @@ fn paint_landing(easel: Easel, landing: Landing, age: F64) {
 }
 
 fn paint_puff(pen: Pen, seed: Int, age: F64, color: Str) {
-  for wisp in 0..5 {
-    angle = tau * (F64(wisp) / 5.0 + scatter(seed, 6))
-    reach = 10.0 + 22.0 * age.sqrt()
-    disc(pen, angle.cos() * reach, angle.sin() * reach, 19.0 * (1.0 - age), color)
+  for wisp in 0..6 {
+    angle = tau * (F64(wisp) + scatter(seed, wisp, 6)) / 6.0
+    reach = (6.0 + 28.0 * age.sqrt()) * scatter(seed, wisp, 8)
+    radius = (14.0 + 16.0 * scatter(seed, wisp, 9)) * (1.0 - age)
+    disc(pen, angle.cos() * reach, angle.sin() * reach - 14.0 * age, radius, color)
   }
 }
 

@@ -1,5 +1,6 @@
 // The game that's being played, and the change that the player has in mind.
 import ../outing { Outing }
+import ../rules/advice { Advice, advise }
 import ../rules/charm { Change, Charm, Syllable, changed }
 import ../rules/outcome { Outcome }
 import ../rules/score { stars_for }
@@ -9,6 +10,9 @@ import ./progress
 pub var outing = first_outing()
 pub var series = first_outing().puzzle.start()
 pub var had_hint = false
+
+// The latest hint, for as long as it still applies.
+pub var advice: Advice? = none
 
 // Which syllable of the charm is being changed, and what's been picked to take its place.
 pub var slot = 0
@@ -80,6 +84,9 @@ pub fn cast() {
 // Takes back every spell after the first `spells`.
 pub fn rewind(spells: Int) {
   if not (0 <= spells < @series.spells()) { return }
+
+  // Someone who starts a solved puzzle over is playing it afresh.
+  if @is_solved and spells == 0 { @had_hint = false }
   @series.rewind(spells)
   motion.cut_short()
   forget_change()
@@ -87,7 +94,20 @@ pub fn rewind(spells: Int) {
 
 pub fn undo() { rewind(@series.spells() - 1) }
 
+// If the hint is a change, it's picked, and the player only has to cast it.
+pub fn ask_for_hint() {
+  given = advise(@puzzle, @series) else return
+  if given is :make(change) {
+    choose_slot(change.slot)
+    pick(change.syllable)
+  }
+
+  @advice = given
+  @had_hint = true
+}
+
 fn forget_change() {
+  @advice = none
   @picked = none
   @hovered = none
 }

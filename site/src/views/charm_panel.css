@@ -69,4 +69,9 @@ del { font-size: 0.75rem; line-height: 1; opacity: 0.75 }
 .dots { position: absolute; inset: 0.25rem auto 0.25rem 0.3rem; display: flex; flex-flow: column wrap; gap: 2px }
 .dots i { width: 0.55rem; height: 0.55rem; border-radius: 50%; background: var(--tint) }
 
-.cast { height: 3rem; margin-top: 0.25rem; padding-inline: 0.5rem; font: 700 1.25rem var(--font-heading) }
+.actions { display: flex; gap: 0.375rem; margin-top: 0.25rem }
+.actions button { height: 3rem }
+.hint { border-color: var(--edge); background: var(--panel) }
+.hint:hover:enabled { background: var(--edge) }
+.cast:disabled { border-color: var(--edge); background: var(--panel); color: var(--quiet); opacity: 1 }
+.cast { flex: 1; font: 700 1.25rem var(--font-heading) }

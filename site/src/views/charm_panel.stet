@@ -22,15 +22,14 @@ pub view CharmPanel() {
         }
       }
     </div>
-    <button
-      id="cast"
-      class="primary cast"
-      disabled={play.next_charm is none}
-      on.click={play.cast()}
-    >
-      <Icon name={icons.wand_sparkles}/>
-      "Cast"
-    </button>
+    <div class="actions">
+      <button id="cast" class="primary cast" disabled={play.next_charm is none} on.click={play.cast()}>
+        <Icon name={icons.wand_sparkles}/>"Cast"
+      </button>
+      <button class="hint" disabled={play.is_solved} on.click={play.ask_for_hint()}>
+        <Icon name={icons.lightbulb}/>"Hint"
+      </button>
+    </div>
   </div>
 }
 

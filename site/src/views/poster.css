@@ -1,6 +1,7 @@
 .poster {
   position: relative;
-  margin: 0;
+  width: min(100%, 30dvh);
+  margin: 0 auto;
   padding: 1rem 1rem 0.75rem;
   border-radius: 3px;
   background: radial-gradient(circle at 40% 35%, #fbefd0, #e9d09c);

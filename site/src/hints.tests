@@ -1,0 +1,46 @@
+import test_tabs { css, open_tab, role, wait }
+import ./playing { cast, charms_cast }
+
+with test_tabs
+
+const hint = ".speech .remark"
+
+test "a hint names a change and picks it, and costs a star" {
+  tab = open_tab("/?lesson=2")
+  cast(tab, 2, :noo)
+  tab.click("Hint")
+  expect tab.texts(css(hint)) == ["I can’t see how to make par from here. Let’s undo 1 spell."]
+  expect tab.is_disabled("Cast")
+  tab.click("Undo")
+  expect not tab.has_text(css(".speech"), "undo")
+
+  tab.click(css(".tile:nth-child(2)"))
+  tab.double_click("Hint")
+  expect tab.texts(css(hint)) == ["The Master’s notes say to change syllable 1 to “noo”."]
+  tab.click("Cast")
+  tab.click("Hint")
+  tab.click("Cast")
+  wait(2s)
+  expect charms_cast(tab) == ["wad-quack", "noo-quack", "eek-quack"]
+  expect tab.is_visible(role(:img, "2 of 3 stars")) and tab.is_visible("With a hint")
+}
+
+test "Restart doesn't wipe out a hint, until the puzzle has been solved" {
+  tab = open_tab("/")
+  tab.click("Hint")
+  cast(tab, 2, :wad)
+  tab.click("Restart")
+  cast(tab, 1, :wad)
+  expect tab.is_visible(role(:img, "2 stars from lessons"))
+  tab.click("Restart")
+  cast(tab, 1, :wad)
+  expect tab.is_visible(role(:img, "3 stars from lessons"))
+}
+
+test "the apprentice says each charm aloud, and then goes back to the note" {
+  tab = open_tab("/")
+  cast(tab, 2, :wad)
+  expect tab.texts(css(".chant")) == ["Quack-wad!"] and not tab.is_visible(css(".note"))
+  wait(2s)
+  expect tab.count(css(".chant")) == 0 and tab.is_visible(css(".note"))
+}
