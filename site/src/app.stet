@@ -3,12 +3,14 @@ import icons { Icon }
 import router
 import site
 import widgets/toasts
+import ./state/keys
 import ./state/motion
 import ./state/play
 import ./state/progress
 import ./state/travel
 import ./views/apprentice { Apprentice }
 import ./views/charm_panel { CharmPanel }
+import ./views/help { Help }
 import ./views/pond_list { PondList }
 import ./views/pond_view { PondView }
 import ./views/poster { Poster }
@@ -18,7 +20,9 @@ import ./views/victory { Victory }
 
 const config = site.Config { base: "./" }
 
-var shows_ponds = false
+type Dialog = ponds | help
+
+var dialog: Dialog? = none
 
 task navigate {
   restart on router.url
@@ -27,7 +31,7 @@ task navigate {
 }
 
 view Page() {
-  <div class="page dark">
+  <div class="page dark" on.keydown={keys.press(event)}>
     <title>"{play.outing.title} · Too Many Ducks"</title>
     <Masthead/>
     <main>
@@ -46,7 +50,8 @@ view Page() {
         <Spellbook/>
       </section>
     </main>
-    if @shows_ponds { <PondList on.close={@shows_ponds = false}/> }
+    if @dialog == :ponds { <PondList on.close={@dialog = none}/> }
+    if @dialog == :help { <Help on.close={@dialog = none}/> }
     <toasts.ToastList/>
   </div>
 }
@@ -61,8 +66,11 @@ view Masthead() {
     >
       <Icon name={icons.star}/>"{progress.lesson_stars}"
     </span>
-    <button class="ghost" aria-label="Ponds" on.click={@shows_ponds = true}>
+    <button class="ghost" aria-label="Ponds" on.click={@dialog = :ponds}>
       <Icon name={icons.map}/><span class="wide-only">"Ponds"</span>
+    </button>
+    <button class="ghost" aria-label="How to play" on.click={@dialog = :help}>
+      <Icon name={icons.circle_question_mark}/><span class="wide-only">"How to play"</span>
     </button>
   </header>
 }

@@ -66,6 +66,12 @@ del { font-size: 0.75rem; line-height: 1; opacity: 0.75 }
 .choice[aria-pressed="true"] { border-color: var(--tint); color: var(--tint) }
 .unknown { border-radius: var(--radius); background: rgb(0 0 0 / 0.16) }
 
+.key { position: absolute; inset: 0.2rem 0.35rem auto auto; color: var(--quiet); font: 0.65rem var(--font-sans); text-transform: uppercase }
+
+@media (hover: none) {
+  .key { display: none }
+}
+
 .dots { position: absolute; inset: 0.25rem auto 0.25rem 0.3rem; display: flex; flex-flow: column wrap; gap: 2px }
 .dots i { width: 0.55rem; height: 0.55rem; border-radius: 50%; background: var(--tint) }
 

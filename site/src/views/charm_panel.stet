@@ -1,6 +1,7 @@
 // The controls for changing one syllable of the charm, and casting it.
 import icons { Icon }
 import ../rules/charm { Syllable }
+import ../state/keys
 import ../state/play
 import ./arrow { Arrow }
 
@@ -23,7 +24,7 @@ pub view CharmPanel() {
       }
     </div>
     <div class="actions">
-      <button id="cast" class="primary cast" disabled={play.next_charm is none} on.click={play.cast()}>
+      <button id="cast" class="primary cast" disabled={play.next_charm is none} on.click={cast()}>
         <Icon name={icons.wand_sparkles}/>"Cast"
       </button>
       <button class="hint" disabled={play.is_solved} on.click={play.ask_for_hint()}>
@@ -33,10 +34,17 @@ pub view CharmPanel() {
   </div>
 }
 
+// Casting disables the button, so the focus goes back to where the next change begins.
+fn cast() {
+  play.cast()
+  Window.focus("tile-{play.slot}")
+}
+
 view Tile(slot: Int, syllable: Syllable) {
   is_chosen = slot == play.slot
 
   <button
+    id="tile-{slot}"
     class="plain tile tint-{slot}"
     aria-label="Syllable {slot + 1}: {syllable.name}"
     aria-pressed={is_chosen}
@@ -63,6 +71,7 @@ view Choice(syllable: Syllable, charm: [Syllable]) {
   >
     <Arrow syllable={syllable}/>
     {syllable.name}
+    <span class="key">{keys.key_for(syllable)}</span>
     <span class="dots">
       for slot, said in charm key slot {
         if said == syllable { <i class="tint-{slot}"></i> }

@@ -1,6 +1,3 @@
-.ponds { width: 56rem; max-width: calc(100vw - 1.5rem); background: #14223d }
-header { display: flex; align-items: center; justify-content: space-between }
-h2 { margin: 0; font-size: 1.5rem }
 h3 { margin: 0.9rem 0 0.4rem; color: var(--quiet); font: italic 1.1rem var(--font-heading) }
 
 .lessons { display: grid; grid-template-columns: repeat(6, 1fr); gap: 0.5rem; margin: 0 }

@@ -1,20 +1,13 @@
 // A dialog that lists every pond, with the stars that it has earned.
-import icons { Icon }
-import widgets/dialog
 import ../lessons/book { chapters, lessons }
 import ../outing { Place }
 import ../state/play
 import ../state/progress
+import ./sheet { Sheet }
 import ./stars { StarRow }
 
 pub view PondList(on.close) {
-  <dialog.Dialog class="ponds" aria-label="Ponds" on.close={on.close()}>
-    <header>
-      <h2>"Choose a pond"</h2>
-      <button class="ghost icon" aria-label="Close" on.click={on.close()}>
-        <Icon name={icons.x}/>
-      </button>
-    </header>
+  <Sheet title="Choose a pond" on.close={on.close()}>
     for chapter in chapters key chapter.title {
       <h3>{chapter.title}</h3>
       <div class="lessons">
@@ -23,7 +16,7 @@ pub view PondList(on.close) {
         }
       </div>
     }
-  </dialog.Dialog>
+  </Sheet>
 }
 
 view LessonLink(number: Int, title: Str, on.follow) {
