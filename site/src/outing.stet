@@ -1,33 +1,78 @@
 // Everything that the page needs to know about a pond that can be visited.
+import time
 import ./lessons/book { chapter_of, lessons }
 import ./rules/puzzle { Puzzle }
+import ./rules/wild { wild_puzzle }
 
-// Lessons are numbered from 1.
-pub type Place = lesson(Int)
+// Lessons and wild ponds are numbered from 1.
+pub type Place = lesson(Int) | daily(time.Date) | wild(Int)
+
+pub const wild_ponds = 999_999
 
 pub data Outing { place: Place, heading: Text, title: Text, note: Text, puzzle: Puzzle }
 
 // This is none if there's no such place, as when an address has been mistyped.
 pub fn Outing.to(place: Place) -> Outing? {
   match place {
-    :lesson(number) => {
-      if not (1 <= number <= lessons.size) { return none }
-      lesson = lessons[number - 1]
-      heading = "Lesson {number} · {chapter_of(lesson).title}"
-      Outing { place, heading, title: lesson.title, note: lesson.note, puzzle: lesson.puzzle() }
-    }
+    :lesson(number) => if 1 <= number <= lessons.size { lesson_outing(number) } else { none }
+    :daily(date) => daily_outing(date)
+    :wild(number) => if 1 <= number <= wild_ponds { wild_outing(number) } else { none }
+  }
+}
+
+fn lesson_outing(number: Int) -> Outing {
+  lesson = lessons[number - 1]
+  Outing {
+    place: :lesson(number),
+    heading: "Lesson {number} · {chapter_of(lesson).title}",
+    title: lesson.title,
+    note: lesson.note,
+    puzzle: lesson.puzzle(),
+  }
+}
+
+fn daily_outing(date: time.Date) -> Outing {
+  Outing {
+    place: :daily(date),
+    heading: "{date}",
+    title: "Pond of the Day",
+    note: "Every apprentice in the land has this same pond today. There’ll be a new one tomorrow.",
+    puzzle: wild_puzzle((date.year * 100 + date.month) * 100 + date.day),
+  }
+}
+
+fn wild_outing(number: Int) -> Outing {
+  Outing {
+    place: :wild(number),
+    heading: "Number {number.with_commas()}",
+    title: "A Wild Pond",
+    note: "This one isn’t in any book, but it can be done. I’d start with the lily pads that are farthest out.",
+    puzzle: wild_puzzle(number),
   }
 }
 
 pub fn Place.address(self) -> Href {
   match self {
     :lesson(number) => "?lesson={number}"
+    :daily(date) => "?day={date}"
+    :wild(number) => "?wild={number}"
   }
 }
 
 // Where to go once this pond is solved.
 pub fn Place.next(self) -> Place? {
   match self {
-    :lesson(number) => if number < lessons.size { :lesson(number + 1) } else { none }
+    :lesson(number) => if number < lessons.size { :lesson(number + 1) } else { :wild(1) }
+    :daily(_) => none
+    :wild(number) => :wild(number % wild_ponds + 1)
+  }
+}
+
+// The name that this pond's stars are saved under, if they're saved.
+pub fn Place.record_name(self) -> Text? {
+  match self {
+    :lesson(number) => lessons.get(number - 1)?.title
+    :daily(date) => "{date}"
+    :wild(_) => none
   }
 }

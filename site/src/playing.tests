@@ -18,3 +18,11 @@ pub fn charms_cast(tab: BrowserTab) -> List<Text> { tab.texts(css(".spellbook .w
 pub fn duck_counts(tab: BrowserTab) -> List<Text> { tab.texts(css(".spellbook .ducks")) }
 
 pub fn tally(tab: BrowserTab) -> Text { tab.texts(css(".tally")).join("") }
+
+pub fn follow_hints(tab: BrowserTab) {
+  tab.set_reduced_motion(true)
+  while tab.is_visible("Hint") {
+    tab.click("Hint")
+    tab.click("Cast")
+  }
+}

@@ -70,7 +70,7 @@ test "choosing another pond drops the half-made change, and draws the new rocks"
 }
 
 test "a mistyped address says so, and opens a lesson anyway" {
-  tab = open_tab(each("/?lesson=0", "/?lesson=25", "/?lesson=duck"))
+  tab = open_tab(each("/?lesson=0", "/?lesson=25", "/?lesson=duck", "/?wild=0", "/?day=2027-02-30"))
   expect tab.has_text(css(".toast"), "doesn’t lead to a pond") and tab.is_visible("One Too Many")
 }
 

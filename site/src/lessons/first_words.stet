@@ -1,5 +1,6 @@
 // Charms of two syllables, on open water.
-import ./lesson { Chapter, Lesson, slanting }
+import ../rules/charm { slanting }
+import ./lesson { Chapter, Lesson }
 
 pub const chapter = Chapter {
   title: "First Words",

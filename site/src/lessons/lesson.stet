@@ -1,12 +1,9 @@
 // A puzzle that was made by hand, and the notation that it's written in.
-import ../rules/charm { Charm, Syllable, change_between }
+import ../rules/charm { Charm, Syllable, change_between, straight }
 import ../rules/pond { Pond, Side }
 import ../rules/puzzle { Puzzle }
 import ../rules/series { Series }
 import ../rules/squares { Squares }
-
-pub const straight: List<Syllable> = [:noo, :wad, :quack, :eek, :sop]
-pub const slanting: List<Syllable> = [:fizz, :pip, :quack, :glub, :dab]
 
 pub data Lesson {
   title: Text,

@@ -1,5 +1,6 @@
 // Longer charms, in which a syllable may be said twice.
-import ./lesson { Chapter, Lesson, slanting }
+import ../rules/charm { slanting }
+import ./lesson { Chapter, Lesson }
 
 pub const chapter = Chapter {
   title: "Tongue Twisters",

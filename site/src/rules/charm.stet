@@ -14,6 +14,9 @@ pub table Syllable | dx: Nudge | dy: Nudge | heading: Str {
   dab              | 1         | 1         | "down and right"
 }
 
+pub const straight: List<Syllable> = [:noo, :wad, :quack, :eek, :sop]
+pub const slanting: List<Syllable> = [:fizz, :pip, :quack, :glub, :dab]
+
 pub const shortest_charm = 2
 pub const longest_charm = 5
 

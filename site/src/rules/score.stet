@@ -19,13 +19,13 @@ pub Progress is Json
 pub fn Progress.new() -> Progress { Progress {} }
 
 // This is 0 for a puzzle that hasn't been solved.
-pub fn Progress.stars(self, title: Str) -> Int { @best.get(title) else 0 }
+pub fn Progress.stars(self, name: Str) -> Int { @best.get(name) else 0 }
 
-pub fn Progress.record(edit self, title: Str, earned: Stars) {
-  claim @stars(title) == max(old @stars(title), earned)
+pub fn Progress.record(edit self, name: Str, earned: Stars) {
+  claim @stars(name) == max(old @stars(name), earned)
 
   // Playing again never costs a star, here or on any other puzzle.
   claim every other, had in old @best { @stars(other) >= had }
 
-  if earned > @stars(title) { @best[title] = earned }
+  if earned > @stars(name) { @best[name] = earned }
 }

@@ -19,8 +19,16 @@ pub const general_commands: List<Command<Action>> = [
 
 const commands: List<Command<Action>> = general_commands
   + [Command { id: Action.undo, label: "Undo", keys: "mod+z" }]
-  + List.filled_by(longest_charm, slot => Command { id: Action.choose(slot), label: "Choose", keys: "{slot + 1}" })
-  + Syllable.all.map(syllable => Command { id: Action.say(syllable), label: "Say", keys: key_for(syllable) })
+  + List.filled_by(longest_charm, slot => Command {
+    id: Action.choose(slot),
+    label: "Choose",
+    keys: "{slot + 1}",
+  })
+  + Syllable.all.map(syllable => Command {
+    id: Action.say(syllable),
+    label: "Say",
+    keys: key_for(syllable),
+  })
 
 var listener = shortcuts.Listener()
 

@@ -76,8 +76,8 @@ pub fn cast() {
   motion.show(Outcome(@series.pond, before, @series.now().charm))
 
   // The stars are saved now, in case the player leaves before the copies have landed.
-  if @is_solved {
-    progress.record(@outing.title, stars_for(@series.spells(), @puzzle.par(), @had_hint))
+  if @is_solved and @outing.place.record_name() is some(name) {
+    progress.record(name, stars_for(@series.spells(), @puzzle.par(), @had_hint))
   }
 }
 

@@ -7,9 +7,9 @@ live saved = storage.slot("too-many-ducks.progress", Progress())
 
 pub live lesson_stars = lessons.sum(lesson => stars(lesson.title))
 
-pub fn stars(title: Str) -> Int { @saved.value.stars(title) }
+pub fn stars(name: Str) -> Int { @saved.value.stars(name) }
 
-pub fn record(title: Text, earned: Stars) { @saved.change(it => it.record(title, earned)) }
+pub fn record(name: Text, earned: Stars) { @saved.change(it => it.record(name, earned)) }
 
 // The number of the first lesson that's still to be solved, or else of the last one.
 pub fn next_lesson() -> Int {

@@ -1,22 +1,27 @@
 // Keeps the game at the pond that the page's address names, so that links, Back and reloads work.
 import router
+import time
 import widgets/toasts
 import ../outing { Outing, Place }
 import ./play
 import ./progress
 
 pub fn follow_address() {
-  place = place_in_address() else return resume_lessons()
-  if Outing.to(place) is some(outing) { return play.begin(outing) }
-  toasts.show("That link doesn’t lead to a pond. Perhaps part of it is missing.", kind: :warning)
-  resume_lessons()
-}
+  if outing_in_address() is some(outing) { return play.begin(outing) }
 
-fn resume_lessons() {
+  if ["lesson", "day", "wild"].any(name => router.query(name) is not none) {
+    toasts.show("That link doesn’t lead to a pond. Perhaps part of it is missing.", kind: :warning)
+  }
+
   router.replace(Place.lesson(progress.next_lesson()).address())
 }
 
-fn place_in_address() -> Place? {
-  if router.query("lesson") is some(number) { return :lesson(number.to_int() else 0) }
+fn outing_in_address() -> Outing? {
+  if router.query("lesson") is some(number) { return Outing.to(:lesson(try number.to_int())) }
+  if router.query("day") is some(date) { return Outing.to(:daily(try time.Date.parse(date))) }
+  if router.query("wild") is some(number) { return Outing.to(:wild(try number.to_int())) }
   none
 }
+
+// The day changes at the player's own midnight.
+pub fn today() -> time.Date { time.date(Clock.now() + 1m * Window.utc_offset_minutes()) }

@@ -27,6 +27,7 @@ live remark: Text? = match @mood {
 
 pub view Apprentice() {
   is_chanting = @mood == :chanting and @remark is none
+
   <div class="apprentice {@mood.name}">
     <div class="speech" class.advising={play.advice is not none}>
       // The note keeps its place while something else is said, so that the page doesn't jump.
@@ -40,8 +41,10 @@ pub view Apprentice() {
 
 fn in_words(advice: Advice) -> Text {
   match advice {
-    :make(change) => "The Master’s notes say to change syllable {change.slot + 1} to “{change.syllable.name}”."
-    :take_back(spells) => "I can’t see how to make par from here. Let’s undo {spells.with_noun("spell", "spells")}."
+    :make(change) =>
+      "The Master’s notes say to change syllable {change.slot + 1} to “{change.syllable.name}”."
+    :take_back(spells) =>
+      "I can’t see how to make par from here. Let’s undo {spells.with_noun("spell", "spells")}."
   }
 }
 
@@ -62,7 +65,9 @@ view Figure(mood: Mood) {
     <path fill="#ffd84a" d="M40 54Q62 48 85 54L88 62H38Z"/>
     <ellipse fill="#5544b0" cx="62" cy="63" rx="46" ry="8" transform="rotate(-4 62 63)"/>
     <path fill="#fff3b0" d="M62 28l2 5 5 2-5 2-2 5-2-5-5-2 5-2Z"/>
-    if mood == :alarmed { <image href="./duck.svg" x="10" y="32" width="34" height="34"/> }
+    if mood == :alarmed {
+      <image href="./duck.svg" x="10" y="32" width="34" height="34"/>
+    }
   </svg>
 }
 

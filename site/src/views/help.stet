@@ -5,10 +5,14 @@ import ./sheet { Sheet }
 
 pub view Help(on.close) {
   <Sheet title="How to play" on.close={on.close()}>
-    <p>"Get a duck onto every lily pad, and none anywhere else, in as few spells as the poster says."</p>
+    <p>
+      "Get a duck onto every lily pad, and none anywhere else, in as few spells as the poster says."
+    </p>
     <div class="rules">
       <Rule title="Every duck is copied" before="..D.." after=".D.D.">
-        "Each syllable is a direction. " <i>"Wad-eek"</i> " replaces every duck with one to its left and one to its right."
+        "Each syllable is a direction. "
+        <i>"Wad-eek"</i>
+        " replaces every duck with one to its left and one to its right."
       </Rule>
       <Rule title="Pairs vanish" before=".D.D." after="D.x.D">
         "Copies that land together cancel in pairs. A square keeps a duck only if an odd number land there."
@@ -21,10 +25,19 @@ pub view Help(on.close) {
       <b>"Exactly one syllable changes before each spell."</b>
       " Until you cast, white rings show where the ducks will be, and crosses show where copies won’t survive. Undo is free."
     </p>
-    <p>"A pond has three stars: one for the flock, one for making par, and one for doing without a hint."</p>
+    <p>
+      "A pond has three stars: one for the flock, one for making par, and one for doing without a hint."
+    </p>
     <h3>"Keys"</h3>
     <div class="keys">
-      <p><kbd>"1"</kbd> " to " <kbd>"5"</kbd> " choose a syllable. The nine keys around " <kbd>"S"</kbd> " say another in its place."</p>
+      <p>
+        <kbd>"1"</kbd>
+        " to "
+        <kbd>"5"</kbd>
+        " choose a syllable. The nine keys around "
+        <kbd>"S"</kbd>
+        " say another in its place."
+      </p>
       <shortcuts.Sheet commands={keys.general_commands}/>
     </div>
   </Sheet>
@@ -33,7 +46,9 @@ pub view Help(on.close) {
 view Rule(title: Str, before: Str, after: Str, children: view()) {
   <div class="rule">
     <h3>{title}</h3>
-    <div class="example" aria-hidden="true"><Strip squares={before}/>"↓"<Strip squares={after}/></div>
+    <div class="example" aria-hidden="true">
+      <Strip squares={before}/>"↓"<Strip squares={after}/>
+    </div>
     <p>children()</p>
   </div>
 }
@@ -41,7 +56,9 @@ view Rule(title: Str, before: Str, after: Str, children: view()) {
 view Strip(squares: Str) {
   <div class="strip">
     for i, mark in squares.bytes key i {
-      <span class.duck={mark == 'D'} class.rock={mark == '#'}>if mark == 'x' { "✕" }</span>
+      <span class.duck={mark == 'D'} class.rock={mark == '#'}>
+        if mark == 'x' { "✕" }
+      </span>
     }
   </div>
 }

@@ -1,10 +1,15 @@
 h3 { margin: 0.9rem 0 0.4rem; color: var(--quiet); font: italic 1.1rem var(--font-heading) }
 
-.lessons { display: grid; grid-template-columns: repeat(6, 1fr); gap: 0.5rem; margin: 0 }
+.ponds { display: grid; gap: 0.5rem; margin: 0 }
+.lessons { grid-template-columns: repeat(6, 1fr) }
+.outdoors { grid-auto-flow: column; grid-auto-columns: 1fr }
+.outdoors b { color: var(--duck) }
+.outdoors b :global(svg) { width: 1.5rem; height: 1.5rem }
+.outdoors .title { color: white; font: 700 1.05rem var(--font-heading) }
 
 a {
   display: grid;
-  grid-template-rows: auto 1fr auto;
+  grid-template-rows: auto 1fr 1em;
   justify-items: center;
   align-items: center;
   gap: 0.15rem;

@@ -1,26 +1,40 @@
 // A dialog that lists every pond, with the stars that it has earned.
+import icons { Icon }
 import ../lessons/book { chapters, lessons }
-import ../outing { Place }
+import ../outing { Place, wild_ponds }
 import ../state/play
 import ../state/progress
+import ../state/travel
 import ./sheet { Sheet }
 import ./stars { StarRow }
 
 pub view PondList(on.close) {
+  var today = travel.today()
+  var wild_number = 1 + Random.below(wild_ponds)
+
   <Sheet title="Choose a pond" on.close={on.close()}>
+    <div class="ponds outdoors">
+      <PondLink place={:daily(@today)} title="Pond of the Day" on.follow={on.close()}>
+        <Icon name={icons.sunrise}/>
+      </PondLink>
+      <PondLink place={:wild(@wild_number)} title="A Wild Pond" on.follow={on.close()}>
+        <Icon name={icons.dices}/>
+      </PondLink>
+    </div>
     for chapter in chapters key chapter.title {
       <h3>{chapter.title}</h3>
-      <div class="lessons">
+      <div class="ponds lessons">
         for index, lesson in lessons if chapter.lessons.has(lesson) key index {
-          <LessonLink number={index + 1} title={lesson.title} on.follow={on.close()}/>
+          <PondLink place={:lesson(index + 1)} title={lesson.title} on.follow={on.close()}>
+            "{index + 1}"
+          </PondLink>
         }
       </div>
     }
   </Sheet>
 }
 
-view LessonLink(number: Int, title: Str, on.follow) {
-  place = Place.lesson(number)
+view PondLink(place: Place, title: Str, on.follow, children: view()) {
   is_current = play.outing.place == place
 
   <a
@@ -29,8 +43,8 @@ view LessonLink(number: Int, title: Str, on.follow) {
     autofocus={is_current}
     on.click={on.follow()}
   >
-    <b>"{number}"</b>
+    <b>children()</b>
     <span class="title">{title}</span>
-    <StarRow stars={progress.stars(title)}/>
+    if place.record_name() is some(name) { <StarRow stars={progress.stars(name)}/> }
   </a>
 }

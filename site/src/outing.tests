@@ -1,0 +1,28 @@
+import test_tabs { css, open_blank_tab, open_tab, role }
+import ./playing { follow_hints }
+
+with test_tabs
+
+test "the pond of the day goes by the player's own date, and keeps its stars" {
+  tab = open_blank_tab()
+
+  // The test's clock says 09:00 UTC on March 1, which is still February in Honolulu.
+  tab.set_time_zone("Pacific/Honolulu")
+  tab.visit("/")
+  tab.click("Ponds")
+  tab.click(css(".title", text: "Pond of the Day"))
+  expect tab.texts(css("hgroup > *")) == ["2027-02-28", "Pond of the Day"]
+  follow_hints(tab)
+  tab.click("Ponds")
+  expect tab.count(css(".outdoors .earned")) == 2 and tab.count(css(".lessons .earned")) == 0
+}
+
+test "a wild pond is the same for anyone who has its address, and leads on to another" {
+  (tab, friend) = (open_tab("/?wild=41"), open_tab("/?wild=41", browser: "friend"))
+  wanted = tab.name_of(css("#wanted"))
+  expect friend.name_of(css("#wanted")) == wanted
+  follow_hints(tab)
+  expect tab.is_visible(role(:img, "2 of 3 stars"))
+  tab.click("Next pond")
+  expect tab.is_visible("Number 42") and tab.name_of(css("#wanted")) != wanted
+}
