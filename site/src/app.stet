@@ -43,7 +43,7 @@ view Page() {
       <section class="stage"><PondView/><Tally/></section>
       <section class="controls">
         if play.is_solved and motion.casting is none {
-          <Victory puzzle={play.puzzle}/>
+          <Victory puzzle={play.puzzle} on.browse={@dialog = :ponds}/>
         } else {
           <CharmPanel/>
         }

@@ -1,11 +1,13 @@
 // Everything that the page needs to know about a pond that can be visited.
 import time
 import ./lessons/book { chapter_of, lessons }
+import ./rules/challenge { challenge_from }
+import ./rules/code { read_code }
 import ./rules/puzzle { Puzzle }
 import ./rules/wild { wild_puzzle }
 
 // Lessons and wild ponds are numbered from 1.
-pub type Place = lesson(Int) | daily(time.Date) | wild(Int)
+pub type Place = lesson(Int) | daily(time.Date) | wild(Int) | challenge(code: Text)
 
 pub const wild_ponds = 999_999
 
@@ -17,6 +19,7 @@ pub fn Outing.to(place: Place) -> Outing? {
     :lesson(number) => if 1 <= number <= lessons.size { lesson_outing(number) } else { none }
     :daily(date) => daily_outing(date)
     :wild(number) => if 1 <= number <= wild_ponds { wild_outing(number) } else { none }
+    :challenge(code) => challenge_outing(code)
   }
 }
 
@@ -51,11 +54,22 @@ fn wild_outing(number: Int) -> Outing {
   }
 }
 
+fn challenge_outing(code: Str) -> Outing? {
+  Outing {
+    place: :challenge(code),
+    heading: "Sent by a friend",
+    title: "A Challenge",
+    note: "Somebody has been casting charms in my pond! Can we work out what they said? There may even be a shorter way.",
+    puzzle: try challenge_from(try read_code(code)),
+  }
+}
+
 pub fn Place.address(self) -> Href {
   match self {
     :lesson(number) => "?lesson={number}"
     :daily(date) => "?day={date}"
     :wild(number) => "?wild={number}"
+    :challenge(code) => "?challenge={code}"
   }
 }
 
@@ -63,7 +77,7 @@ pub fn Place.address(self) -> Href {
 pub fn Place.next(self) -> Place? {
   match self {
     :lesson(number) => if number < lessons.size { :lesson(number + 1) } else { :wild(1) }
-    :daily(_) => none
+    :daily(_) | :challenge(_) => none
     :wild(number) => :wild(number % wild_ponds + 1)
   }
 }
@@ -73,6 +87,6 @@ pub fn Place.record_name(self) -> Text? {
   match self {
     :lesson(number) => lessons.get(number - 1)?.title
     :daily(date) => "{date}"
-    :wild(_) => none
+    :wild(_) | :challenge(_) => none
   }
 }

@@ -1,5 +1,5 @@
 import test_tabs { css, open_blank_tab, open_tab, role }
-import ./playing { follow_hints }
+import ./playing { cast, follow_hints }
 
 with test_tabs
 
@@ -25,4 +25,19 @@ test "a wild pond is the same for anyone who has its address, and leads on to an
   expect tab.is_visible(role(:img, "2 of 3 stars"))
   tab.click("Next pond")
   expect tab.is_visible("Number 42") and tab.name_of(css("#wanted")) != wanted
+}
+
+test "a friend's challenge can be solved, and then offers more ponds" {
+  tab = open_tab("/?challenge=5.21.22.345.1117")
+  tab.set_reduced_motion(true)
+  expect tab.texts(css("figcaption")) == ["4 ducks in 2 spells"]
+  cast(tab, 2, :noo)
+  cast(tab, 2, :sop)
+  tab.click("More ponds")
+  expect tab.is_visible("Choose a pond")
+}
+
+test "a challenge that's cut short, or has no ducks to show, is refused" {
+  tab = open_tab(each("/?challenge=5.21.22.34", "/?challenge=5..22.34.13"))
+  expect tab.has_text(css(".toast"), "doesn’t lead to a pond") and tab.is_visible("One Too Many")
 }

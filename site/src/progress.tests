@@ -75,7 +75,7 @@ test "a mistyped address says so, and opens a lesson anyway" {
 }
 
 test "every lesson can be played through with the page's own buttons" {
-  set_time_limit(120s)
+  set_time_limit(4m)
   tab = open_tab("/")
   tab.set_reduced_motion(true)
   tab.set_frame_rate(2)

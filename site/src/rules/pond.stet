@@ -1,6 +1,6 @@
 // The pond, and what a charm does to the ducks on it.
 import ./charm { Syllable }
-import ./squares { Squares, is_on_grid }
+import ./squares { Square, Squares, is_on_grid }
 
 pub type Side = Int where 3 <= it <= 15
 
@@ -57,4 +57,9 @@ pub fn Pond.cast(self, flock: Squares, charm: [Syllable]) -> Squares {
 
   landed.keep_only(@water)
   landed
+}
+
+// The rocks that are in the water, without the bank.
+pub fn Pond.rocks(self) -> List<Square> {
+  Pond(@side).water.list().filter(square => @is_rock(square.x, square.y))
 }

@@ -9,7 +9,7 @@ import ./progress
 pub fn follow_address() {
   if outing_in_address() is some(outing) { return play.begin(outing) }
 
-  if ["lesson", "day", "wild"].any(name => router.query(name) is not none) {
+  if ["lesson", "day", "wild", "challenge"].any(name => router.query(name) is not none) {
     toasts.show("That link doesn’t lead to a pond. Perhaps part of it is missing.", kind: :warning)
   }
 
@@ -20,6 +20,7 @@ fn outing_in_address() -> Outing? {
   if router.query("lesson") is some(number) { return Outing.to(:lesson(try number.to_int())) }
   if router.query("day") is some(date) { return Outing.to(:daily(try time.Date.parse(date))) }
   if router.query("wild") is some(number) { return Outing.to(:wild(try number.to_int())) }
+  if router.query("challenge") is some(code) { return Outing.to(:challenge(code)) }
   none
 }
 

@@ -37,7 +37,7 @@ pub view CharmPanel() {
 // Casting disables the button, so the focus goes back to where the next change begins.
 fn cast() {
   play.cast()
-  Window.focus("tile-{play.slot}")
+  if not play.is_solved { Window.focus("tile-{play.slot}") }
 }
 
 view Tile(slot: Int, syllable: Syllable) {

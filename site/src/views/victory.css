@@ -7,7 +7,7 @@ li { display: flex; align-items: center; gap: 0.5rem; margin: 0; color: var(--qu
 li.done { color: white }
 li.done :global(svg) { color: #b9f27c }
 
-a { width: 100%; height: 3rem; font: 700 1.25rem var(--font-heading) }
+.primary { width: 100%; height: 3rem; font: 700 1.25rem var(--font-heading) }
 
 @media (prefers-reduced-motion: no-preference) {
   .prize { animation: arrive 600ms cubic-bezier(0.3, 1.8, 0.5, 1) }

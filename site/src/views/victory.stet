@@ -5,7 +5,7 @@ import ../rules/score { stars_for }
 import ../state/play
 import ./stars { StarRow }
 
-pub view Victory(puzzle: Puzzle) {
+pub view Victory(puzzle: Puzzle, on.browse) {
   spells = play.series.spells()
 
   <div class="victory">
@@ -24,6 +24,8 @@ pub view Victory(puzzle: Puzzle) {
       <a class="button primary" href={next.address()} autofocus>
         "Next pond"<Icon name={icons.arrow_right}/>
       </a>
+    } else {
+      <button class="primary" autofocus on.click={on.browse()}>"More ponds"</button>
     }
   </div>
 }

@@ -1,0 +1,64 @@
+// Writes a series of charms as a short code that fits in a link, and reads it back. A code has no
+// target in it. Reading one casts its spells again, so even a forged code gives a legal series.
+//
+// Its five fields are separated by dots, and each number in them is one hex digit: the pond's side,
+// each rock's x and y, each starting duck's x and y, the first charm's syllables, and each spell's
+// slot and syllable.
+import ./charm { Change, Charm, Syllable }
+import ./pond { Pond, Side }
+import ./series { Series }
+import ./squares { Square, Squares }
+
+pub fn code_of(series: Series) -> Text {
+  start = series.steps[0]
+  fields = [
+    digits([series.pond.side]),
+    digits(coordinates(series.pond.rocks())),
+    digits(coordinates(start.flock.list())),
+    digits(start.charm.map(syllable => Int(syllable))),
+    digits(series.changes().flat_map(change => [change.slot, Int(change.syllable)])),
+  ]
+
+  fields.join(".")
+}
+
+fn digits(numbers: [Int]) -> Text { numbers.map(number => number.hex(1)).join("") }
+
+fn coordinates(squares: [Square]) -> List<Int> { squares.flat_map(square => [square.x, square.y]) }
+
+// The series may use any syllable. This is none if the code is damaged, or a spell isn't legal.
+pub fn read_code(code: Str) -> Series? {
+  [side, rocks, ducks, opening, spells] = code.split('.').list() else return none
+  var pond = Pond(try Side.of(try side.parse_digits(16)))
+  for rock in (try read_squares(rocks, pond)).list() { pond.toggle_rock(rock.x, rock.y) }
+
+  var syllables = List<Syllable>()
+  for digit in opening.bytes { syllables.push(try Syllable.all.get(try digit.to_digit(16))) }
+
+  var series = Series(pond, Syllable.all, try Charm.of(syllables), try read_squares(ducks, pond))
+  for (slot, syllable) in try read_pairs(spells) {
+    if not series.cast(Change { slot, syllable: try Syllable.all.get(syllable) }) { return none }
+  }
+
+  series
+}
+
+fn read_squares(field: Str, pond: Pond) -> Squares? {
+  var squares = Squares()
+  for (x, y) in try read_pairs(field) {
+    if not pond.contains(x, y) { return none }
+    squares.toggle(x, y)
+  }
+
+  squares
+}
+
+fn read_pairs(field: Str) -> List<(Int, Int)>? {
+  var pairs = List<(Int, Int)>()
+  for chunk in field.bytes.chunks(2) {
+    [first, second] = chunk else return none
+    pairs.push((try first.to_digit(16), try second.to_digit(16)))
+  }
+
+  pairs
+}
