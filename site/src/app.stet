@@ -17,6 +17,7 @@ import ./views/poster { Poster }
 import ./views/spellbook { Spellbook }
 import ./views/tally { Tally }
 import ./views/victory { Victory }
+import ./views/workbench { Workbench }
 
 const config = site.Config { base: "./" }
 
@@ -37,13 +38,13 @@ view Page() {
     <main>
       <section class="brief">
         <hgroup><p>{play.outing.heading}</p><h2>{play.outing.title}</h2></hgroup>
-        <Poster puzzle={play.puzzle}/>
+        if play.puzzle is some(puzzle) { <Poster puzzle={puzzle}/> } else { <Workbench/> }
         <Apprentice/>
       </section>
       <section class="stage"><PondView/><Tally/></section>
       <section class="controls">
-        if play.is_solved and motion.casting is none {
-          <Victory puzzle={play.puzzle} on.browse={@dialog = :ponds}/>
+        if play.is_solved and motion.casting is none and play.puzzle is some(puzzle) {
+          <Victory puzzle={puzzle} on.browse={@dialog = :ponds}/>
         } else {
           <CharmPanel/>
         }

@@ -1,17 +1,22 @@
 // Everything that the page needs to know about a pond that can be visited.
 import time
 import ./lessons/book { chapter_of, lessons }
+import ./rules/arranging { lone_duck }
 import ./rules/challenge { challenge_from }
 import ./rules/code { read_code }
 import ./rules/puzzle { Puzzle }
+import ./rules/series { Series }
 import ./rules/wild { wild_puzzle }
 
 // Lessons and wild ponds are numbered from 1.
-pub type Place = lesson(Int) | daily(time.Date) | wild(Int) | challenge(code: Text)
+pub type Place = lesson(Int) | daily(time.Date) | wild(Int) | challenge(code: Text) | workshop
 
 pub const wild_ponds = 999_999
 
-pub data Outing { place: Place, heading: Text, title: Text, note: Text, puzzle: Puzzle }
+// Only the workshop has no puzzle.
+pub data Outing { place: Place, heading: Text, title: Text, note: Text, puzzle: Puzzle? }
+
+pub fn Outing.start(self) -> Series { @puzzle?.start() else lone_duck(11, 3) }
 
 // This is none if there's no such place, as when an address has been mistyped.
 pub fn Outing.to(place: Place) -> Outing? {
@@ -20,6 +25,7 @@ pub fn Outing.to(place: Place) -> Outing? {
     :daily(date) => daily_outing(date)
     :wild(number) => if 1 <= number <= wild_ponds { wild_outing(number) } else { none }
     :challenge(code) => challenge_outing(code)
+    :workshop => workshop_outing()
   }
 }
 
@@ -64,12 +70,23 @@ fn challenge_outing(code: Str) -> Outing? {
   }
 }
 
+fn workshop_outing() -> Outing {
+  Outing {
+    place: :workshop,
+    heading: "Free play",
+    title: "The Workshop",
+    note: "Nobody’s watching. Set out some ducks and rocks, and cast whatever you like. Any flock we make can be a puzzle for a friend.",
+    puzzle: none,
+  }
+}
+
 pub fn Place.address(self) -> Href {
   match self {
     :lesson(number) => "?lesson={number}"
     :daily(date) => "?day={date}"
     :wild(number) => "?wild={number}"
     :challenge(code) => "?challenge={code}"
+    :workshop => "?workshop=open"
   }
 }
 
@@ -77,7 +94,7 @@ pub fn Place.address(self) -> Href {
 pub fn Place.next(self) -> Place? {
   match self {
     :lesson(number) => if number < lessons.size { :lesson(number + 1) } else { :wild(1) }
-    :daily(_) | :challenge(_) => none
+    :daily(_) | :challenge(_) | :workshop => none
     :wild(number) => :wild(number % wild_ponds + 1)
   }
 }
@@ -87,6 +104,6 @@ pub fn Place.record_name(self) -> Text? {
   match self {
     :lesson(number) => lessons.get(number - 1)?.title
     :daily(date) => "{date}"
-    :wild(_) | :challenge(_) => none
+    :wild(_) | :challenge(_) | :workshop => none
   }
 }

@@ -14,6 +14,7 @@ pub data Scene {
   target: Squares,
   forecast: Outcome?,
   casting: Casting?,
+  cursor: Square?,
   seconds: F64,
 }
 
@@ -27,6 +28,7 @@ pub fn paint_scene(easel: Easel, scene: Scene) {
     if scene.forecast is some(outcome) { paint_forecast(easel, scene.flock, outcome) }
   }
 
+  if scene.cursor is some(square) { paint_cursor(easel, square) }
   paint_fireflies(easel, scene.seconds)
 }
 
@@ -70,6 +72,17 @@ fn paint_swimmer(easel: Easel, square: Square, seconds: F64, is_glad: Bool) {
     pen.translate(0, 1.8 * phase.sin())
     pen.rotate(0.05 * (phase * 0.7).cos())
     easel.duck.stamp(pen)
+  })
+}
+
+fn paint_cursor(easel: Easel, square: Square) {
+  pen = easel.pen
+  placed(pen, easel.layout.center(square), easel.layout.scale(), () => {
+    pen.stroke_style = "#fff3b0"
+    pen.line_width = 5
+    pen.begin_path()
+    pen.round_rect(-48, -48, 96, 96, 14)
+    pen.stroke()
   })
 }
 

@@ -4,11 +4,12 @@ import ../rules/advice { Advice, advise }
 import ../rules/charm { Change, Charm, Syllable, changed }
 import ../rules/outcome { Outcome }
 import ../rules/score { stars_for }
+import ../rules/series { Series }
 import ./motion
 import ./progress
 
 pub var outing = first_outing()
-pub var series = first_outing().puzzle.start()
+pub var series = first_outing().start()
 pub var had_hint = false
 
 // The latest hint, for as long as it still applies.
@@ -22,7 +23,7 @@ pub var picked: Syllable? = none
 var hovered: Syllable? = none
 
 pub live puzzle = @outing.puzzle
-pub live is_solved = @puzzle.is_solved_by(@series)
+pub live is_solved = @puzzle?.is_solved_by(@series) else false
 
 // The charm that Cast would say.
 pub live next_charm: Charm? = charm_with(@picked)
@@ -39,8 +40,12 @@ fn charm_with(syllable: Syllable?) -> Charm? {
 
 pub fn begin(next: Outing) {
   @outing = next
-  @series = next.puzzle.start()
   @had_hint = false
+  set_out(next.start())
+}
+
+pub fn set_out(start: Series) {
+  @series = start
   @slot = 0
   forget_change()
   motion.cut_short()
@@ -76,8 +81,8 @@ pub fn cast() {
   motion.show(Outcome(@series.pond, before, @series.now().charm))
 
   // The stars are saved now, in case the player leaves before the copies have landed.
-  if @is_solved and @outing.place.record_name() is some(name) {
-    progress.record(name, stars_for(@series.spells(), @puzzle.par(), @had_hint))
+  if @is_solved and @puzzle is some(solved) and @outing.place.record_name() is some(name) {
+    progress.record(name, stars_for(@series.spells(), solved.par(), @had_hint))
   }
 }
 
@@ -96,7 +101,7 @@ pub fn undo() { rewind(@series.spells() - 1) }
 
 // If the hint is a change, it's picked, and the player only has to cast it.
 pub fn ask_for_hint() {
-  given = advise(@puzzle, @series) else return
+  given = advise(@puzzle else return, @series) else return
   if given is :make(change) {
     choose_slot(change.slot)
     pick(change.syllable)

@@ -5,9 +5,14 @@ import widgets/toasts
 import ../outing { Outing, Place }
 import ./play
 import ./progress
+import ./workshop
 
 pub fn follow_address() {
-  if outing_in_address() is some(outing) { return play.begin(outing) }
+  if outing_in_address() is some(outing) {
+    play.begin(outing)
+    if outing.place == :workshop { workshop.restore() }
+    return
+  }
 
   if ["lesson", "day", "wild", "challenge"].any(name => router.query(name) is not none) {
     toasts.show("That link doesn’t lead to a pond. Perhaps part of it is missing.", kind: :warning)
@@ -21,6 +26,7 @@ fn outing_in_address() -> Outing? {
   if router.query("day") is some(date) { return Outing.to(:daily(try time.Date.parse(date))) }
   if router.query("wild") is some(number) { return Outing.to(:wild(try number.to_int())) }
   if router.query("challenge") is some(code) { return Outing.to(:challenge(code)) }
+  if router.query("workshop") is not none { return Outing.to(:workshop) }
   none
 }
 

@@ -27,9 +27,11 @@ pub view CharmPanel() {
       <button id="cast" class="primary cast" disabled={play.next_charm is none} on.click={cast()}>
         <Icon name={icons.wand_sparkles}/>"Cast"
       </button>
-      <button class="hint" disabled={play.is_solved} on.click={play.ask_for_hint()}>
-        <Icon name={icons.lightbulb}/>"Hint"
-      </button>
+      if play.puzzle is not none {
+        <button class="hint" disabled={play.is_solved} on.click={play.ask_for_hint()}>
+          <Icon name={icons.lightbulb}/>"Hint"
+        </button>
+      }
     </div>
   </div>
 }

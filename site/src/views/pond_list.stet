@@ -20,6 +20,9 @@ pub view PondList(on.close) {
       <PondLink place={:wild(@wild_number)} title="A Wild Pond" on.follow={on.close()}>
         <Icon name={icons.dices}/>
       </PondLink>
+      <PondLink place={:workshop} title="The Workshop" on.follow={on.close()}>
+        <Icon name={icons.flask_conical}/>
+      </PondLink>
     </div>
     for chapter in chapters key chapter.title {
       <h3>{chapter.title}</h3>

@@ -5,6 +5,8 @@ import ../paint/scene { Scene, paint_scene }
 import ../rules/squares { Squares }
 import ../state/motion
 import ../state/play
+import ../state/workshop
+import ./placer { Placer }
 
 pub view PondView() {
   <canvas
@@ -13,6 +15,7 @@ pub view PondView() {
     aria-label="The pond, with {describe(play.series.now().flock)}"
     on.mount={await keep_painted(element)}
   ></canvas>
+  if workshop.can_arrange { <Placer/> }
 }
 
 // Says where a flock is, for someone who can't see it.
@@ -35,9 +38,10 @@ fn keep_painted(canvas: HTMLCanvasElement) {
 fn scene_at(seconds: F64) -> Scene {
   Scene {
     flock: play.series.now().flock,
-    target: play.puzzle.target(),
+    target: play.puzzle?.target() else Squares(),
     forecast: play.forecast,
     casting: motion.casting,
+    cursor: workshop.cursor,
     seconds,
   }
 }

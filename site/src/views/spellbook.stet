@@ -9,7 +9,11 @@ pub view Spellbook() {
 
   <div class="spellbook">
     <div class="row">
-      <h3 class.over={@spells > play.puzzle.par()}>"Spells: {@spells} of {play.puzzle.par()}"</h3>
+      if play.puzzle?.par() is some(par) {
+        <h3 class.over={@spells > par}>"Spells: {@spells} of {par}"</h3>
+      } else {
+        <h3>"Spells: {@spells}"</h3>
+      }
       <button class="ghost small end" disabled={@spells == 0} on.click={play.undo()}>
         <Icon name={icons.undo_2}/>"Undo"
       </button>

@@ -8,7 +8,7 @@ pub view Tally() {
     if play.forecast is some(outcome) {
       <Forecast outcome={outcome}/>
     } else {
-      {standing(play.series.now().flock, play.puzzle.target())}
+      {standing(play.series.now().flock, play.puzzle?.target())}
     }
   </p>
 }
@@ -23,8 +23,9 @@ view Forecast(outcome: Outcome) {
   <strong>{outcome.ducks().with_noun("duck", "ducks")}</strong>
 }
 
-fn standing(flock: Squares, target: Squares) -> Text {
-  if flock.is_empty() { return "Not a duck left. Undo will bring them back." }
+fn standing(flock: Squares, wanted: Squares?) -> Text {
+  if flock.is_empty() and play.series.spells() > 0 { return "Not a duck left. Undo will bring them back." }
+  target = wanted else return flock.count().with_noun("duck", "ducks")
 
   on_pads = flock.list().count(duck => target.has(duck.x, duck.y))
   strays = flock.count() - on_pads

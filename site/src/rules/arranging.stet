@@ -1,0 +1,48 @@
+// The workshop's ways of setting out a pond. Each gives a series in which nothing has been cast.
+import ./charm { Syllable, longest_charm, shortest_charm }
+import ./pond { Pond, Side }
+import ./series { Series }
+import ./squares { Square, Squares }
+
+pub type Piece = duck | rock
+pub type Length = Int where shortest_charm <= it <= longest_charm
+
+const opening: List<Syllable> = [:wad, :eek, :noo, :sop, :quack]
+
+pub fn lone_duck(side: Side, length: Length) -> Series {
+  var ducks = Squares()
+  ducks.toggle(side / 2, side / 2)
+  Series(Pond(side), Syllable.all, opening[..length].list(), ducks)
+}
+
+// Puts the piece on the square in place of whatever is there, or takes it off if it's there
+// already.
+pub fn with_piece(series: Series, piece: Piece, square: Square) -> Series {
+  require series.pond.contains(square.x, square.y)
+
+  var pond = series.pond, ducks = series.steps[0].flock
+  if piece == :rock or pond.is_rock(square.x, square.y) { pond.toggle_rock(square.x, square.y) }
+  if piece == :duck { ducks.toggle(square.x, square.y) }
+  Series(pond, series.vocabulary, series.steps[0].charm, ducks)
+}
+
+pub fn with_length(series: Series, length: Length) -> Series {
+  Series(series.pond, series.vocabulary, opening[..length].list(), series.steps[0].flock)
+}
+
+// The pond grows or shrinks around its middle, and loses whatever no longer fits.
+pub fn with_side(series: Series, side: Side) -> Series {
+  margin = (side - series.pond.side) / 2
+  var resized = Series(Pond(side), series.vocabulary, series.steps[0].charm, Squares())
+  for (piece, squares) in [
+    (Piece.rock, series.pond.rocks()),
+    (Piece.duck, series.steps[0].flock.list()),
+  ] {
+    for square in squares {
+      moved = Square { x: square.x + margin, y: square.y + margin }
+      if resized.pond.contains(moved.x, moved.y) { resized = with_piece(resized, piece, moved) }
+    }
+  }
+
+  resized
+}

@@ -1,0 +1,53 @@
+// The workshop, where there's no target and the player sets out the pond. Its work is kept in the
+// browser.
+import storage
+import ../rules/arranging { Piece, with_piece }
+import ../rules/code { code_of, read_code }
+import ../rules/squares { Square }
+import ./play
+
+live saved = storage.slot("too-many-ducks.workshop", "")
+
+// What a click on the pond puts there.
+pub var piece = Piece.duck
+
+// The square that the mouse or the arrow keys are pointing at.
+var pointed: Square? = none
+
+live is_open = play.outing.place == :workshop
+
+// Moving a rock under spells that have been cast would change what they did.
+pub live can_arrange = @is_open and play.series.spells() == 0
+
+pub live cursor: Square? =
+  if @can_arrange and @pointed is some(square) and play.series.pond.contains(square.x, square.y) { square } else { none }
+
+task save {
+  run while @is_open
+  restart on play.series
+
+  @saved.set(code_of(play.series))
+}
+
+pub fn restore() {
+  if read_code(@saved.value) is some(series) { play.set_out(series) }
+}
+
+pub fn choose_piece(chosen: Piece) { @piece = chosen }
+
+pub fn point_at(square: Square?) { @pointed = square }
+
+// The first press of an arrow key only shows the cursor, in the middle of the pond.
+pub fn move_cursor(dx: Int, dy: Int) {
+  last = play.series.pond.side - 1
+  @pointed = if @cursor is some(from) {
+    Square { x: (from.x + dx).clamp(0, last), y: (from.y + dy).clamp(0, last) }
+  } else {
+    Square { x: last / 2, y: last / 2 }
+  }
+}
+
+pub fn place_piece() {
+  square = @cursor else return
+  play.set_out(with_piece(play.series, @piece, square))
+}
