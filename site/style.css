@@ -69,3 +69,29 @@ main {
 .brief { display: grid; gap: 1rem }
 .brief hgroup p { margin: 0; color: var(--quiet); font-size: 0.85rem }
 .brief h2 { margin: 0; font: 700 1.7rem / 1.15 var(--font-heading) }
+
+/* Without room for three columns, the title, the note and a small poster go along the top. */
+@media (width < 66rem) {
+  main {
+    grid-template-columns: minmax(0, max(19rem, 100dvh - 15rem)) 20rem;
+    align-content: start;
+    align-items: start;
+    gap: 0.5rem 1rem;
+  }
+
+  .brief { grid-column: 1 / -1; grid-template-columns: 1fr auto; gap: 0.35rem 0.75rem; align-items: center }
+  .brief hgroup { display: flex; flex-flow: row-reverse wrap-reverse; justify-content: start; align-items: baseline; gap: 0 0.6rem }
+  .brief h2 { font-size: 1.25rem }
+  .controls { height: auto; grid-template-rows: auto fit-content(12rem) }
+}
+
+/* On a phone, the pond leaves just enough height for the charm to be seen with it. */
+@media (width < 44rem) {
+  .page > header { height: 3rem; padding-inline: 0.75rem 0.25rem; gap: 0 }
+  .page > header button { padding-inline: 0.6rem }
+  h1 { font-size: 1.25rem }
+  main { grid-template-columns: minmax(0, 1fr); gap: 0.15rem; padding-inline: 0.5rem }
+  .brief { column-gap: 0.4rem; padding-inline: 0.25rem }
+  .stage { justify-self: center; width: min(100%, max(20rem, 100dvh - 29rem)) }
+  .controls { padding: 0.6rem }
+}

@@ -44,3 +44,11 @@ svg { height: clamp(5rem, 15dvh, 9rem); margin-inline-start: 1rem; mask: linear-
 }
 
 @keyframes flourish { to { rotate: -26deg } }
+
+@media (width < 66rem) {
+  .apprentice { grid-area: 2 / 1; grid-template-columns: auto 1fr; align-items: end; gap: 0.3rem }
+  .speech { order: 1; min-height: 3.5rem; padding: 0.4rem 0.55rem; border-radius: 10px; font-size: 0.8rem; line-height: 1.25 }
+  .speech::after { inset: auto calc(100% - 1px) 0.9rem auto; width: 0.5rem; height: 0.7rem; clip-path: polygon(100% 0, 100% 100%, 0 70%) }
+  .chant { font-size: 1.1rem }
+  svg { height: 3rem; margin: 0 }
+}

@@ -81,3 +81,17 @@ del { font-size: 0.75rem; line-height: 1; opacity: 0.75 }
 .hint:hover:enabled { background: var(--edge) }
 .cast:disabled { border-color: var(--edge); background: var(--panel); color: var(--quiet); opacity: 1 }
 .cast { flex: 1; font: 700 1.25rem var(--font-heading) }
+
+@media (width < 44rem) {
+  .charm { grid-template-columns: 1fr 6rem; gap: 0.3rem 0.5rem }
+  h3, .tiles { grid-column: 1 / -1; margin: 0 }
+  h3 { font-size: 0.75rem }
+  .step { width: 1rem; height: 1rem; font-size: 0.65rem }
+  .tile { height: 2.9rem }
+  .tile, .choice { font-size: 0.95rem }
+  .tile :global(svg), .choice :global(svg) { width: 1rem; height: 1rem }
+  del { display: none }
+  .compass { grid-template-rows: repeat(3, 2.75rem) }
+  .actions { flex-direction: column; gap: 0.25rem; margin: 0 }
+  .actions button { height: 2.75rem; padding-inline: 0 }
+}

@@ -22,4 +22,8 @@ h3 { margin: 0; color: var(--duck); font: 700 1.1rem var(--font-heading) }
 }
 
 .strip .duck { background-image: url(../../public/duck.svg) }
-.strip .rock { background-image: radial-gradient(closest-side, #8487a0 60%, #5d5f75 94%, transparent) }
+
+.strip .rock {
+  background-image: radial-gradient(closest-side, #8487a0 72%, #4d4f63 76% 96%, transparent);
+  background-size: 88% 68%;
+}

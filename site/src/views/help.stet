@@ -6,7 +6,7 @@ import ./sheet { Sheet }
 pub view Help(on.close) {
   <Sheet title="How to play" on.close={on.close()}>
     <p>
-      "Get a duck onto every lily pad, and none anywhere else, in as few spells as the poster says."
+      "Get a duck onto every lily pad, and none anywhere else. The poster gives the par, which is the number of spells to aim for."
     </p>
     <div class="rules">
       <Rule title="Every duck is copied" before="..D.." after=".D.D.">

@@ -42,3 +42,11 @@ canvas {
 }
 
 figcaption { color: inherit; font-size: 1.05rem; font-weight: 700 }
+
+@media (width < 66rem) {
+  .poster { grid-area: 1 / 2 / span 2; width: 6.25rem; padding: 0.5rem 0.3rem 0.2rem }
+  .poster::before { scale: 0.65 }
+  h3 { font-size: 0.75rem }
+  canvas { margin-block: 0.15rem }
+  figcaption { font-size: 0.68rem; line-height: 1.15 }
+}

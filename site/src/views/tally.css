@@ -2,3 +2,7 @@
 .vanished { color: #ff8fb8 }
 .lost { color: #ffc08a }
 strong { color: white }
+
+@media (width < 44rem) {
+  .tally { height: 1.4rem; font-size: 0.8rem; line-height: 1.1rem }
+}

@@ -14,3 +14,8 @@ li.done :global(svg) { color: #b9f27c }
 }
 
 @keyframes arrive { from { scale: 0.3; rotate: -12deg; opacity: 0 } }
+
+@media (width < 44rem) {
+  .victory { gap: 0.5rem; padding-block: 0.25rem }
+  .prize { font-size: 2.25rem }
+}

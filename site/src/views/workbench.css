@@ -16,3 +16,14 @@ p { margin: 0; color: var(--quiet) }
 .segmented { display: flex; width: 100%; background: rgb(0 0 0 / 0.25) }
 .segmented button { flex: 1; padding-inline: 0 }
 .segmented button[aria-pressed="true"] { background: #27668f; color: white }
+
+@media (width < 66rem) {
+  .workbench {
+    grid-area: 3 / 1 / auto / -1;
+    grid-template-columns: repeat(auto-fit, minmax(9.5rem, 1fr));
+    align-items: center;
+    gap: 0.4rem 0.6rem;
+    min-height: 8.5rem;
+    padding: 0.6rem;
+  }
+}

@@ -1,0 +1,31 @@
+import test_tabs { BrowserTab, css, open_blank_tab, wait }
+import ./playing { charms_cast, tally }
+
+with test_tabs
+
+fn open_phone(address: Str) -> BrowserTab {
+  tab = open_blank_tab()
+  tab.add_touch_screen()
+  tab.resize(360, 680)
+  tab.visit(address)
+  tab
+}
+
+test "the pond and the whole charm fit a phone's screen together" {
+  tab = open_phone(each("/?lesson=1", "/?lesson=24", "/?workshop=open"))
+  tab.tap("Say eek, right")
+  expect not tab.overflows_horizontally(css("html"))
+  (pond, charm) = (tab.bounding_box(css("#pond")), tab.bounding_box(css(".charm")))
+  expect pond.width >= 320.0 and charm.y + charm.height - pond.y <= 680.0
+}
+
+test "a finger can place a duck and cast, and leaves no forecast behind" {
+  tab = open_phone("/?workshop=open")
+  tab.finger_down(css(".placer"), 100.0, 100.0)
+  tab.finger_up()
+  expect tally(tab) == "2 ducks"
+  tab.tap("Say sop, down")
+  tab.tap("Cast")
+  wait(2s)
+  expect charms_cast(tab) == ["wad-eek-noo", "sop-eek-noo"] and tally(tab) == "6 ducks"
+}
