@@ -28,6 +28,8 @@ body { background: radial-gradient(ellipse at 50% 45%, #16304a, #0b1428 75%) fix
   padding-inline: 1.5rem;
 }
 
+.page > header [aria-pressed]:not(:hover) { background: none; color: inherit }
+
 h1 { margin: 0 auto 0 0; color: var(--duck); font-size: 1.6rem; white-space: nowrap }
 
 main {

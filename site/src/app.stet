@@ -7,6 +7,7 @@ import ./state/keys
 import ./state/motion
 import ./state/play
 import ./state/progress
+import ./state/sound
 import ./state/travel
 import ./views/apprentice { Apprentice }
 import ./views/charm_panel { CharmPanel }
@@ -72,6 +73,14 @@ view Masthead() {
     </button>
     <button class="ghost" aria-label="How to play" on.click={@dialog = :help}>
       <Icon name={icons.circle_question_mark}/><span class="wide-only">"How to play"</span>
+    </button>
+    <button
+      class="ghost icon"
+      aria-label="Sound"
+      aria-pressed={sound.is_on}
+      on.click={sound.toggle()}
+    >
+      <Icon name={if sound.is_on { icons.volume_2 } else { icons.volume_x }}/>
     </button>
   </header>
 }

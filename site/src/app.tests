@@ -108,3 +108,11 @@ test "with reduced motion, the new flock is there at once" {
   cast(tab, 2, :wad)
   expect pond_drawing_now(tab, 5) == "..... ..... .@Do. ..... ....."
 }
+
+test "the sound can be turned off, and stays off" {
+  tab = open_tab("/")
+  expect tab.attribute("Sound", "aria-pressed") == "true"
+  tab.click("Sound")
+  tab.reload()
+  expect tab.attribute("Sound", "aria-pressed") == "false"
+}

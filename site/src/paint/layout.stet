@@ -20,9 +20,13 @@ pub fn Layout.center(self, square: Square) -> Point {
 }
 
 // The square that a point of the picture is in, which may be outside the pond.
-pub fn Layout.square_at(self, point: Point) -> Square { Square { x: @index_at(point.x), y: @index_at(point.y) } }
+pub fn Layout.square_at(self, point: Point) -> Square {
+  Square { x: @index_at(point.x), y: @index_at(point.y) }
+}
 
-fn Layout.index_at(self, along: F64) -> Int { ((along - @bank()) / @cell()).floor().to_int_clamped(-1, @side) }
+fn Layout.index_at(self, along: F64) -> Int {
+  ((along - @bank()) / @cell()).floor().to_int_clamped(-1, @side)
+}
 
 // The squares just outside the pond are pulled in to where the bank's stones are.
 fn Layout.along(self, index: Int) -> F64 {

@@ -7,6 +7,7 @@ import ../rules/score { stars_for }
 import ../rules/series { Series }
 import ./motion
 import ./progress
+import ./sound
 
 pub var outing = first_outing()
 pub var series = first_outing().start()
@@ -48,7 +49,7 @@ pub fn set_out(start: Series) {
   @series = start
   @slot = 0
   forget_change()
-  motion.cut_short()
+  interrupt()
 }
 
 // Only one syllable may change, so moving to another forgets what was picked for this one.
@@ -61,7 +62,8 @@ pub fn choose_slot(chosen: Int) {
 // Picking the syllable that was there already puts the charm back as it was.
 pub fn pick(syllable: Syllable) {
   if @is_solved or not @series.vocabulary.has(syllable) { return }
-  motion.cut_short()
+  interrupt()
+  sound.say(syllable)
   @hovered = none
   @picked = if charm_with(syllable) is none { none } else { syllable }
 }
@@ -78,7 +80,9 @@ pub fn cast() {
   }
 
   forget_change()
-  motion.show(Outcome(@series.pond, before, @series.now().charm))
+  outcome = Outcome(@series.pond, before, @series.now().charm)
+  motion.show(outcome)
+  sound.cast(@series.now().charm, outcome, @is_solved)
 
   // The stars are saved now, in case the player leaves before the copies have landed.
   if @is_solved and @puzzle is some(solved) and @outing.place.record_name() is some(name) {
@@ -93,7 +97,7 @@ pub fn rewind(spells: Int) {
   // Someone who starts a solved puzzle over is playing it afresh.
   if @is_solved and spells == 0 { @had_hint = false }
   @series.rewind(spells)
-  motion.cut_short()
+  interrupt()
   forget_change()
 }
 
@@ -115,4 +119,10 @@ fn forget_change() {
   @advice = none
   @picked = none
   @hovered = none
+}
+
+// Stops the sights and sounds of the last cast.
+fn interrupt() {
+  motion.cut_short()
+  sound.hush()
 }

@@ -19,8 +19,13 @@ live is_open = play.outing.place == :workshop
 // Moving a rock under spells that have been cast would change what they did.
 pub live can_arrange = @is_open and play.series.spells() == 0
 
-pub live cursor: Square? =
-  if @can_arrange and @pointed is some(square) and play.series.pond.contains(square.x, square.y) { square } else { none }
+pub live cursor: Square? = if @can_arrange
+    and @pointed is some(square)
+    and play.series.pond.contains(square.x, square.y) {
+  square
+} else {
+  none
+}
 
 task save {
   run while @is_open

@@ -6,6 +6,7 @@ import ../state/workshop
 
 pub view Placer() {
   where_to = workshop.cursor.map(square => "at row {square.y + 1} column {square.x + 1}")
+
   <button
     class="plain placer"
     aria-label="Place a {workshop.piece.name} {where_to else "with the arrow keys"}"

@@ -24,7 +24,10 @@ view Forecast(outcome: Outcome) {
 }
 
 fn standing(flock: Squares, wanted: Squares?) -> Text {
-  if flock.is_empty() and play.series.spells() > 0 { return "Not a duck left. Undo will bring them back." }
+  if flock.is_empty() and play.series.spells() > 0 {
+    return "Not a duck left. Undo will bring them back."
+  }
+
   target = wanted else return flock.count().with_noun("duck", "ducks")
 
   on_pads = flock.list().count(duck => target.has(duck.x, duck.y))

@@ -21,6 +21,7 @@ pub view Workbench() {
 
 view Arranging() {
   series = play.series
+
   <Options label="Click to place">
     for piece in Piece.all {
       <button aria-pressed={workshop.piece == piece} on.click={workshop.choose_piece(piece)}>
@@ -30,15 +31,28 @@ view Arranging() {
   </Options>
   <Options label="Squares across">
     for side in sides {
-      <button aria-pressed={series.pond.side == side} on.click={play.set_out(with_side(play.series, side))}>"{side}"</button>
+      <button
+        aria-pressed={series.pond.side == side}
+        on.click={play.set_out(with_side(play.series, side))}
+      >
+        "{side}"
+      </button>
     }
   </Options>
   <Options label="Syllables in the charm">
     for length in lengths {
-      <button aria-pressed={series.now().charm.size == length} on.click={play.set_out(with_length(play.series, length))}>"{length}"</button>
+      <button
+        aria-pressed={series.now().charm.size == length}
+        on.click={play.set_out(with_length(play.series, length))}
+      >
+        "{length}"
+      </button>
     }
   </Options>
-  <button class="ghost small" on.click={play.set_out(lone_duck(play.series.pond.side, play.series.now().charm.size))}>
+  <button
+    class="ghost small"
+    on.click={play.set_out(lone_duck(play.series.pond.side, play.series.now().charm.size))}
+  >
     <Icon name={icons.eraser}/>"Back to one duck"
   </button>
 }
@@ -56,7 +70,9 @@ view Sharing() {
   <h3>"Challenge a friend"</h3>
   if challenge_from(play.series) is not none {
     <p>"They’ll start where you did, with this flock on the poster."</p>
-    <button class="primary" on.click={await copy_link(@address)}><Icon name={icons.link}/>"Copy the link"</button>
+    <button class="primary" on.click={await copy_link(@address)}>
+      <Icon name={icons.link}/>"Copy the link"
+    </button>
     <a class="button ghost" href={@address}>"Try it yourself"</a>
   } else if play.series.spells() > longest_challenge {
     <p>"A challenge can have {longest_challenge} spells at most."</p>
@@ -70,6 +86,9 @@ fn copy_link(address: Href) {
   if await Clipboard.write("{window.location.origin}{window.location.pathname}{address}") {
     toasts.show("The link is copied.", kind: :success)
   } else {
-    toasts.show("This browser wouldn’t copy it. Choose “Try it yourself”, and copy that page’s address.", kind: :warning)
+    toasts.show(
+      "This browser wouldn’t copy it. Choose “Try it yourself”, and copy that page’s address.",
+      kind: :warning,
+    )
   }
 }
