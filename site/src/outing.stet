@@ -1,6 +1,7 @@
 // Everything that the page needs to know about a pond that can be visited.
 import time
 import ./lessons/book { chapter_of, lessons }
+import ./lessons/lesson { usual_cheer }
 import ./rules/arranging { lone_duck }
 import ./rules/challenge { challenge_from }
 import ./rules/code { read_code }
@@ -14,7 +15,7 @@ pub type Place = lesson(Int) | daily(time.Date) | wild(Int) | challenge(code: Te
 pub const wild_ponds = 999_999
 
 // Only the workshop has no puzzle.
-pub data Outing { place: Place, heading: Text, title: Text, note: Text, puzzle: Puzzle? }
+pub data Outing { place: Place, heading: Text, title: Text, note: Text, cheer: Text = usual_cheer, puzzle: Puzzle? }
 
 pub fn Outing.start(self) -> Series { @puzzle?.start() else lone_duck(11, 3) }
 
@@ -36,6 +37,7 @@ fn lesson_outing(number: Int) -> Outing {
     heading: "Lesson {number} · {chapter_of(lesson).title}",
     title: lesson.title,
     note: lesson.note,
+    cheer: lesson.cheer,
     puzzle: lesson.puzzle(),
   }
 }
@@ -45,7 +47,7 @@ fn daily_outing(date: time.Date) -> Outing {
     place: :daily(date),
     heading: "{date}",
     title: "Pond of the Day",
-    note: "Every apprentice in the land has this same pond today. There’ll be a new one tomorrow.",
+    note: "Every apprentice in the land gets the same pond on the same day. There’s a new one every morning.",
     puzzle: wild_puzzle((date.year * 100 + date.month) * 100 + date.day),
   }
 }

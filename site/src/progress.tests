@@ -85,4 +85,7 @@ test "every lesson can be played through with the page's own buttons" {
   }
 
   expect tab.is_visible(role(:img, "72 stars from lessons"))
+  expect tab.has_text(css(".remark"), "That’s the last lesson")
+  tab.click("Next pond")
+  expect tab.is_visible("A Wild Pond")
 }

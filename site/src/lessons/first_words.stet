@@ -7,7 +7,7 @@ pub const chapter = Chapter {
   lessons: [
     Lesson {
       title: "One Too Many",
-      note: "I only wanted one duck, but now the Master wants two. Each syllable of my charm sends a copy of the duck its own way.",
+      note: "I only wanted one duck, but the Master wants one on each lily pad. Every syllable of my charm sends a copy its own way. Change one, and cast!",
       vocabulary: [:wad, :quack, :eek],
       charms: "quack-eek wad-eek",
       map: """

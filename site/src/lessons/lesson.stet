@@ -5,9 +5,13 @@ import ../rules/puzzle { Puzzle }
 import ../rules/series { Series }
 import ../rules/squares { Squares }
 
+// What the apprentice says when a pond is solved.
+pub const usual_cheer = "That’s the flock! Quick, nobody say anything."
+
 pub data Lesson {
   title: Text,
   note: Text,
+  cheer: Text = usual_cheer,
   vocabulary: List<Syllable> = straight,
   // The charm that was last said, and then the charms of a shortest solution.
   charms: Text,

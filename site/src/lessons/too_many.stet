@@ -91,6 +91,7 @@ pub const chapter = Chapter {
     Lesson {
       title: "One Duck",
       note: "A hundred and fifteen ducks. All I ever wanted was one. Keep both sides matching, and keep the count falling.",
+      cheer: "One duck. One! That’s the last lesson, and the Master says I may try the wild ponds. Or a goose.",
       charms: "wad-eek-sop-quack-sop wad-eek-sop-quack-noo wad-eek-sop-sop-noo wad-eek-sop-sop-quack wad-eek-sop-sop-sop",
       map: """
         #.DDDDDDDDD.#

@@ -21,7 +21,7 @@ live mood: Mood = if motion.casting is not none {
 
 // What's said in place of the note, if anything.
 live remark: Text? = match @mood {
-  :delighted => "That’s the flock! Quick, nobody say anything."
+  :delighted => play.outing.cheer
   else => play.advice.map(in_words)
 }
 
