@@ -15,7 +15,14 @@ pub type Place = lesson(Int) | daily(time.Date) | wild(Int) | challenge(code: Te
 pub const wild_ponds = 999_999
 
 // Only the workshop has no puzzle.
-pub data Outing { place: Place, heading: Text, title: Text, note: Text, cheer: Text = usual_cheer, puzzle: Puzzle? }
+pub data Outing {
+  place: Place,
+  heading: Text,
+  title: Text,
+  note: Text,
+  cheer: Text = usual_cheer,
+  puzzle: Puzzle?,
+}
 
 pub fn Outing.start(self) -> Series { @puzzle?.start() else lone_duck(11, 3) }
 

@@ -11,12 +11,20 @@ pub type Puzzle { pub readonly recipe: Series }
 
 // This is none if the series ends with no ducks, or with the ducks that it began with.
 pub fn Puzzle.of(recipe: Series) -> Puzzle? {
+  claim (result is none)
+    == (recipe.now().flock == recipe.steps[0].flock or recipe.now().flock.is_empty())
+  claim if result is some(puzzle) { puzzle.recipe == recipe }
+
   flock = recipe.now().flock
   if flock == recipe.steps[0].flock or flock.is_empty() { return none }
   Puzzle { recipe }
 }
 
-pub fn Puzzle.target(self) -> read Squares { @recipe.now().flock }
+pub fn Puzzle.target(self) -> read Squares {
+  claim result == @recipe.steps[@recipe.steps.size - 1].flock
+
+  @recipe.now().flock
+}
 
 // The number of spells to aim for.
 pub fn Puzzle.par(self) -> Int { @recipe.spells() }

@@ -18,6 +18,12 @@ pub type Series {
   claim every i in 1..@steps.size {
     @steps[i].flock == @pond.cast(@steps[i - 1].flock, @steps[i].charm)
   }
+  // A syllable only comes into the charm from the vocabulary.
+  claim every i in 1..@steps.size {
+    every syllable in @steps[i].charm {
+      @steps[i - 1].charm.has(syllable) or @vocabulary.has(syllable)
+    }
+  }
   // No duck is ever left sitting on a rock, or outside the pond.
   claim every step in @steps {
     every x: Int, y: Int {

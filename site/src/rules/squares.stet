@@ -1,8 +1,6 @@
 // Sets of squares on a small grid. Each row is one word of bits, so that the search for a hint can
 // try tens of thousands of spells without a pause. No other file knows about the bits.
 
-import lemmas
-
 pub const grid_side = 16
 
 // x counts squares to the right, and y counts them downward.
@@ -85,7 +83,11 @@ pub proof fn equal_when_squares_are(a: Squares, b: Squares) {
   if every x: Int, y: Int { a.has(x, y) == b.has(x, y) } {
     prove every y in 0..grid_side { a.rows[y] == b.rows[y] } by {
       prove every x in 0..grid_side { a.has(x, y) == b.has(x, y) }
-      lemmas.same_bits_are_equal(a.rows[y], b.rows[y])
+      equal_when_bits_are(a.rows[y], b.rows[y])
     }
   }
+}
+
+proof fn equal_when_bits_are(a: u16, b: u16) {
+  claim if every x in 0..16 { (a >> x) & 1 == (b >> x) & 1 } { a == b } by bits
 }
