@@ -116,3 +116,24 @@ test "the sound can be turned off, and stays off" {
   tab.reload()
   expect tab.attribute("Sound", "aria-pressed") == "false"
 }
+
+test "clicking and pressing at random never breaks the page" {
+  set_time_limit(2m)
+  tab = open_tab(each("/", "/?lesson=17", "/?workshop=open"))
+  tab.set_frame_rate(4)
+  tab.run_random_steps(40)
+  expect tab.is_visible(css("#pond"))
+}
+
+test "a cast plays out to the same flock that was forecast" {
+  tab = open_tab("/?lesson=13")
+  cast(tab, 2, :noo)
+  pick(tab, 2, :sop)
+  expect pond_drawing(tab, 5) == "..... ..#.. g.x.g .g.g. ....."
+  tab.click("Cast")
+
+  // By now the copies have landed, and the last feathers are fading.
+  wait(1200ms)
+  expect pond_drawing_now(tab, 5) == "..... ..#.. @...@ .@.@. ....."
+  expect not tab.is_visible("Just enough ducks!")
+}
