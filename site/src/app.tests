@@ -137,3 +137,27 @@ test "a cast plays out to the same flock that was forecast" {
   expect pond_drawing_now(tab, 5) == "..... ..#.. @...@ .@.@. ....."
   expect not tab.is_visible("Just enough ducks!")
 }
+
+test "the compass's dots and the spellbook's underlining follow the charm" {
+  tab = open_tab("/")
+  cast(tab, 2, :wad)
+  pick(tab, 1, :wad)
+  expect tab.count(css(".dots i")) == 2 and tab.count(css(".choice[aria-label^='Say wad'] i")) == 2
+  tab.click("Cast")
+  expect tab.texts(css(".changed.tint-1")) == ["wad"]
+    and tab.texts(css("li:last-child .changed.tint-0")) == ["wad"]
+  expect tab.count(css(".changed")) == 2
+}
+
+test "each copy lands on its own square in its syllable's color" {
+  tab = open_tab("/")
+  cast(tab, 1, :wad)
+  wait(650ms)
+
+  // In a picture that's 1000 across, these are where a copy rests on each lily pad.
+  pixel = tab.bounding_box(css("#pond")).width / 1000.0
+  left = tab.color_at(css("#pond"), 337.0 * pixel, 506.0 * pixel)
+  right = tab.color_at(css("#pond"), 688.0 * pixel, 491.0 * pixel)
+  expect (left.r, left.g, left.b) == (0xff, 0x9e, 0xc4)
+    and (right.r, right.g, right.b) == (0x7f, 0xe3, 0xff)
+}

@@ -1,5 +1,5 @@
 import test_tabs { css, open_tab, role, wait }
-import ./playing { cast, charms_cast }
+import ./playing { cast, charms_cast, follow_hints }
 
 with test_tabs
 
@@ -43,4 +43,13 @@ test "the apprentice says each charm aloud, and then goes back to the note" {
   expect tab.texts(css(".chant")) == ["Quack-wad!"] and not tab.is_visible(css(".note"))
   wait(2s)
   expect tab.count(css(".chant")) == 0 and tab.is_visible(css(".note"))
+}
+
+test "a hint on one pond costs nothing on the next" {
+  tab = open_tab("/")
+  follow_hints(tab)
+  tab.click("Next pond")
+  cast(tab, 1, :noo)
+  cast(tab, 1, :eek)
+  expect tab.is_visible(role(:img, "5 stars from lessons"))
 }
