@@ -65,7 +65,14 @@ main {
 .tint-3 { --tint: #ffb27a }
 .tint-4 { --tint: #c9adff }
 
-.star-total { display: flex; align-items: center; gap: 0.3rem; margin-inline: 0.5rem; font-weight: 600 }
+.star-total {
+  display: flex;
+  align-items: center;
+  gap: 0.3rem;
+  margin-inline: 0.5rem;
+  font-weight: 600;
+}
+
 .star-total svg { color: var(--duck); fill: currentColor }
 
 .brief { display: grid; gap: 1rem }
@@ -81,8 +88,21 @@ main {
     gap: 0.5rem 1rem;
   }
 
-  .brief { grid-column: 1 / -1; grid-template-columns: 1fr auto; gap: 0.35rem 0.75rem; align-items: center }
-  .brief hgroup { display: flex; flex-flow: row-reverse wrap-reverse; justify-content: start; align-items: baseline; gap: 0 0.6rem }
+  .brief {
+    grid-column: 1 / -1;
+    grid-template-columns: 1fr auto;
+    gap: 0.35rem 0.75rem;
+    align-items: center;
+  }
+
+  .brief hgroup {
+    display: flex;
+    flex-flow: row-reverse wrap-reverse;
+    justify-content: start;
+    align-items: baseline;
+    gap: 0 0.6rem;
+  }
+
   .brief h2 { font-size: 1.25rem }
   .controls { height: auto; grid-template-rows: auto fit-content(12rem) }
 }

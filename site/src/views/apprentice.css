@@ -32,9 +32,20 @@
 .chant { color: #5544b0; font: italic 700 1.4rem / 1.15 var(--font-heading); text-align: center }
 .chant::first-letter { text-transform: uppercase }
 
-svg { height: clamp(5rem, 15dvh, 9rem); margin-inline-start: 1rem; mask: linear-gradient(black 88%, transparent) }
+svg {
+  height: clamp(5rem, 15dvh, 9rem);
+  margin-inline-start: 1rem;
+  mask: linear-gradient(black 88%, transparent);
+}
 
-.features { fill: none; stroke: #3a2418; stroke-width: 2.6; stroke-linecap: round; stroke-linejoin: round }
+.features {
+  fill: none;
+  stroke: #3a2418;
+  stroke-width: 2.6;
+  stroke-linecap: round;
+  stroke-linejoin: round;
+}
+
 .spark { opacity: 0.45 }
 .chanting .spark, .delighted .spark { opacity: 1 }
 .arm { transform-origin: 86px 118px }
@@ -47,8 +58,23 @@ svg { height: clamp(5rem, 15dvh, 9rem); margin-inline-start: 1rem; mask: linear-
 
 @media (width < 66rem) {
   .apprentice { grid-area: 2 / 1; grid-template-columns: auto 1fr; align-items: end; gap: 0.3rem }
-  .speech { order: 1; min-height: 3.5rem; padding: 0.4rem 0.55rem; border-radius: 10px; font-size: 0.8rem; line-height: 1.25 }
-  .speech::after { inset: auto calc(100% - 1px) 0.9rem auto; width: 0.5rem; height: 0.7rem; clip-path: polygon(100% 0, 100% 100%, 0 70%) }
+
+  .speech {
+    order: 1;
+    min-height: 3.5rem;
+    padding: 0.4rem 0.55rem;
+    border-radius: 10px;
+    font-size: 0.8rem;
+    line-height: 1.25;
+  }
+
+  .speech::after {
+    inset: auto calc(100% - 1px) 0.9rem auto;
+    width: 0.5rem;
+    height: 0.7rem;
+    clip-path: polygon(100% 0, 100% 100%, 0 70%);
+  }
+
   .chant { font-size: 1.1rem }
   svg { height: 3rem; margin: 0 }
 }

@@ -66,20 +66,40 @@ del { font-size: 0.75rem; line-height: 1; opacity: 0.75 }
 .choice[aria-pressed="true"] { border-color: var(--tint); color: var(--tint) }
 .unknown { border-radius: var(--radius); background: rgb(0 0 0 / 0.16) }
 
-.key { position: absolute; inset: 0.2rem 0.35rem auto auto; color: var(--quiet); font: 0.65rem var(--font-sans); text-transform: uppercase }
+.key {
+  position: absolute;
+  inset: 0.2rem 0.35rem auto auto;
+  color: var(--quiet);
+  font: 0.65rem var(--font-sans);
+  text-transform: uppercase;
+}
 
 @media (hover: none) {
   .key { display: none }
 }
 
-.dots { position: absolute; inset: 0.25rem auto 0.25rem 0.3rem; display: flex; flex-flow: column wrap; gap: 2px }
+.dots {
+  position: absolute;
+  inset: 0.25rem auto 0.25rem 0.3rem;
+  display: flex;
+  flex-flow: column wrap;
+  gap: 2px;
+}
+
 .dots i { width: 0.55rem; height: 0.55rem; border-radius: 50%; background: var(--tint) }
 
 .actions { display: flex; gap: 0.375rem; margin-top: 0.25rem }
 .actions button { height: 3rem }
 .hint { border-color: var(--edge); background: var(--panel) }
 .hint:hover:enabled { background: var(--edge) }
-.cast:disabled { border-color: var(--edge); background: var(--panel); color: var(--quiet); opacity: 1 }
+
+.cast:disabled {
+  border-color: var(--edge);
+  background: var(--panel);
+  color: var(--quiet);
+  opacity: 1;
+}
+
 .cast { flex: 1; font: 700 1.25rem var(--font-heading) }
 
 @media (width < 44rem) {

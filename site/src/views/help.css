@@ -1,6 +1,11 @@
 h3 { margin: 0; color: var(--duck); font: 700 1.1rem var(--font-heading) }
 
-.rules, .keys { display: grid; grid-template-columns: repeat(auto-fit, minmax(14rem, 1fr)); gap: 0.75rem }
+.rules, .keys {
+  display: grid;
+  grid-template-columns: repeat(auto-fit, minmax(14rem, 1fr));
+  gap: 0.75rem;
+}
+
 .keys { column-gap: 2.5rem; margin-top: 0.25rem }
 .keys > * { margin: 0 }
 
