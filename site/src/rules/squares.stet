@@ -81,13 +81,6 @@ pub proof fn equal_when_squares_are(a: Squares, b: Squares) {
   claim (a == b) == every x: Int, y: Int { a.has(x, y) == b.has(x, y) }
 
   if every x: Int, y: Int { a.has(x, y) == b.has(x, y) } {
-    prove every y in 0..grid_side { a.rows[y] == b.rows[y] } by {
-      prove every x in 0..grid_side { a.has(x, y) == b.has(x, y) }
-      equal_when_bits_are(a.rows[y], b.rows[y])
-    }
+    prove every y in 0..grid_side { a.rows[y] == b.rows[y] }
   }
-}
-
-proof fn equal_when_bits_are(a: u16, b: u16) {
-  claim if every x in 0..16 { (a >> x) & 1 == (b >> x) & 1 } { a == b } by bits
 }
