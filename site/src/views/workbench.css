@@ -26,4 +26,7 @@ p { margin: 0; color: var(--quiet) }
     min-height: 8.5rem;
     padding: 0.6rem;
   }
+
+  h3, p { grid-column: 1 / -1; line-height: 1.1 }
+  p { font-size: 0.8rem }
 }
