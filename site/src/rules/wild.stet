@@ -60,7 +60,8 @@ fn wander(edit rng: Rng, start: Series, spells: Int) -> Series {
   series
 }
 
-// A flock makes a good picture if its sides match, and it isn't just a duck or two.
+// A flock makes a good picture if its sides match, and it isn't just a duck or two. That's only a
+// preference: the best of the candidates may still be a single duck.
 fn appeal(flock: Squares) -> Int {
   ducks = flock.list()
   is_mirrored = ducks.all(duck => flock.has(side - 1 - duck.x, duck.y))
