@@ -43,6 +43,13 @@ test "each day of 2027 has the pond that it's always had" {
   expect fingerprint(days.map(day => Place.daily(day))) == "5978d50c814d4521"
 }
 
+// A pond can come up again by chance, as that of 2027-03-31 does on 2031-04-11.
+test "no two days of 2027 have the same pond" {
+  set_time_limit(2m)
+  days = date("2027-01-01").through(date("2027-12-31"))
+  expect Set.of(days.map(day => puzzle_at(:daily(day)))).size == 365
+}
+
 // The tests above run as native code, and a player runs the page's JavaScript.
 test "the page makes the same ponds from their addresses" with test_tabs {
   tab = open_tab("/?wild=1")

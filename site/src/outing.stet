@@ -50,14 +50,18 @@ fn lesson_outing(number: Int) -> Outing {
 }
 
 fn daily_outing(date: time.Date) -> Outing {
+  claim result.puzzle == wild_puzzle(seed_for(date))
+
   Outing {
     place: :daily(date),
     heading: "{date}",
     title: "Pond of the Day",
     note: "Every apprentice in the land gets the same pond on the same day. There’s a new one every morning.",
-    puzzle: wild_puzzle((date.year * 100 + date.month) * 100 + date.day),
+    puzzle: wild_puzzle(seed_for(date)),
   }
 }
+
+fn seed_for(date: time.Date) -> Int { (date.year * 100 + date.month) * 100 + date.day }
 
 fn wild_outing(number: Int) -> Outing {
   Outing {
@@ -108,11 +112,19 @@ pub fn Place.next(self) -> Place? {
   }
 }
 
-// The name that this pond's stars are saved under, if they're saved.
+// The name that this pond's stars are saved under, if they're saved. Browsers hold these names
+// already, so one that changes loses its stars. saving.tests pins them.
 pub fn Place.record_name(self) -> Text? {
   match self {
     :lesson(number) => lessons.get(number - 1)?.title
     :daily(date) => "{date}"
     :wild(_) | :challenge(_) | :workshop => none
   }
+}
+
+// Two seeds can still happen to give the same pond, which is rare.
+pub proof fn each_day_is_its_own(day: time.Date, other: time.Date) {
+  require day != other
+  claim seed_for(day) != seed_for(other)
+  claim Place.daily(day).record_name() != Place.daily(other).record_name()
 }

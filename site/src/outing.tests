@@ -17,6 +17,20 @@ test "the pond of the day goes by the player's own date, and keeps its stars" {
   expect tab.count(css(".outdoors .earned")) == 2 and tab.count(css(".lessons .earned")) == 0
 }
 
+test "the next day brings another pond, with its stars still to be earned" {
+  tab = open_tab("/?day=2027-02-28")
+  yesterday = tab.name_of(css("#wanted"))
+  follow_hints(tab)
+  expect tab.stored(:local, "too-many-ducks.progress") == `{"best":{"2027-02-28":2}}`
+
+  tab.click("More ponds")
+  expect tab.count(css(".outdoors .stars")) == 1 and tab.count(css(".earned:not(.prize *)")) == 0
+  tab.click(css(".title", text: "Pond of the Day"))
+  expect tab.is_visible("2027-03-01") and tab.name_of(css("#wanted")) != yesterday
+  follow_hints(tab)
+  expect tab.stored(:local, "too-many-ducks.progress") == `{"best":{"2027-02-28":2,"2027-03-01":2}}`
+}
+
 test "a wild pond is the same for anyone who has its address, and leads on to another" {
   (tab, friend) = (open_tab("/?wild=41"), open_tab("/?wild=41", browser: "friend"))
   wanted = tab.name_of(css("#wanted"))
