@@ -9,6 +9,7 @@ import ../rules/squares { Squares }
 pub const usual_cheer = "That’s the flock! Quick, nobody say anything."
 
 pub data Lesson {
+  // Players' stars are saved under this, so a lesson that's renamed loses them.
   title: Text,
   note: Text,
   cheer: Text = usual_cheer,
