@@ -1,4 +1,4 @@
-import test_tabs { css, open_tab, role, wait }
+import test_tabs { css, open_blank_tab, open_tab, role, wait }
 import ./playing { cast, charms_cast }
 
 with test_tabs
@@ -41,4 +41,30 @@ test "the help dialog keeps the keys from the game" {
   expect tab.is_visible("Pairs vanish")
   for key in ["a", "f", "escape"] { tab.press(key) }
   expect not tab.is_visible("Pairs vanish") and charms_cast(tab) == ["quack-eek"]
+}
+
+test "each syllable's key, spoken direction and copy all go the same way" {
+  tab = open_blank_tab()
+  tab.set_reduced_motion(true)
+  for (key, label, square) in [
+    ("q", "fizz, up and left", "row 5 column 5"),
+    ("w", "noo, up", "row 5 column 6"),
+    ("e", "pip, up and right", "row 5 column 7"),
+    ("a", "wad, left", "row 6 column 5"),
+    ("s", "quack, in place", "row 6 column 6"),
+    ("d", "eek, right", "row 6 column 7"),
+    ("z", "glub, down and left", "row 7 column 5"),
+    ("x", "sop, down", "row 7 column 6"),
+    ("c", "dab, down and right", "row 7 column 7"),
+  ] {
+    // The duck is at row 6 column 6. The charm's first two syllables cancel each other.
+    opening = if key == "s" { "330" } else { "334" }
+    tab.store(:local, "too-many-ducks.workshop", "\"b..55.{opening}.\"")
+    tab.visit("/?workshop=open")
+    tab.press("3")
+    tab.press(key)
+    expect tab.attribute("Say {label}", "aria-pressed") == "true"
+    tab.press("f")
+    expect tab.name_of(css("#pond")) == "The pond, with 1 duck at {square}"
+  }
 }

@@ -74,6 +74,9 @@ test "the arrow keys and Space set out ducks too" {
   tab = small_workshop()
   for key in ["up", "up", "up", "up", "up", "right", "space"] { tab.press_in(css(".placer"), key) }
   expect tab.name_of(css("#pond")) == "The pond, with 2 ducks at row 1 column 5, row 4 column 4"
+  for key in ["left", "left", "down", "space"] { tab.press_in(css(".placer"), key) }
+  expect tab.name_of(css("#pond"))
+    == "The pond, with 3 ducks at row 1 column 5, row 2 column 3, row 4 column 4"
   tab.click("Back to one duck")
   expect tally(tab) == "1 duck"
 }

@@ -14,6 +14,16 @@ pub table Syllable | dx: Nudge | dy: Nudge | heading: Str {
   dab              | 1         | 1         | "down and right"
 }
 
+// A screen reader says the heading, so it has to be the way that the copy really goes.
+claim every syllable: Syllable { syllable.heading == in_words(syllable.dx, syllable.dy) }
+
+spec fn in_words(dx: Int, dy: Int) -> [u8] {
+  vertical = if dy < 0 { "up" } else { "down" }
+  sideways = if dx < 0 { "left" } else { "right" }
+  if dx == 0 and dy == 0 { return "in place" }
+  if dx == 0 { vertical } else if dy == 0 { sideways } else { "{vertical} and {sideways}" }
+}
+
 pub const straight: List<Syllable> = [:noo, :wad, :quack, :eek, :sop]
 pub const slanting: List<Syllable> = [:fizz, :pip, :quack, :glub, :dab]
 
