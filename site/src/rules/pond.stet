@@ -1,6 +1,6 @@
 // The pond, and what a charm does to the ducks on it.
 import ./charm { Syllable }
-import ./squares { Square, Squares, is_on_grid }
+import ./squares { Square, Squares, is_in_reading_order, is_on_grid }
 
 pub type Side = Int where 3 <= it <= 15
 
@@ -25,10 +25,20 @@ pub fn Pond.new(side: Side) -> Pond {
 
 pub fn Pond.contains(self, x: Int, y: Int) -> Bool { 0 <= x < @side and 0 <= y < @side }
 
-pub fn Pond.is_rock(self, x: Int, y: Int) -> Bool { not @water.has(x, y) }
+pub fn Pond.is_rock(self, x: Int, y: Int) -> Bool {
+  // The bank is rock all the way around.
+  claim if x < 0 or y < 0 or x >= @side or y >= @side { result }
+
+  not @water.has(x, y)
+}
 
 pub fn Pond.toggle_rock(edit self, x: Int, y: Int) {
   require @contains(x, y)
+  claim @side == old @side
+  claim every other_x: Int, other_y: Int {
+    @is_rock(other_x, other_y)
+      == ((old self).is_rock(other_x, other_y) != (other_x == x and other_y == y))
+  }
 
   @water.toggle(x, y)
 }
@@ -61,5 +71,11 @@ pub fn Pond.cast(self, flock: Squares, charm: [Syllable]) -> Squares {
 
 // The rocks that are in the water, without the bank.
 pub fn Pond.rocks(self) -> List<Square> {
+  claim every square: Square {
+    result.has(square) == (@contains(square.x, square.y) and not @water.has(square.x, square.y))
+  }
+
+  claim is_in_reading_order(result)
+
   Pond(@side).water.list().filter(square => @is_rock(square.x, square.y))
 }

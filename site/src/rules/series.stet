@@ -34,6 +34,10 @@ pub type Series {
 // Any of these ducks that are on rocks are left out.
 pub fn Series.new(pond: Pond, vocabulary: [Syllable], charm: Charm, ducks: Squares) -> Series {
   claim result.spells() == 0 and result.now().charm == charm
+  claim result.pond == pond and result.vocabulary == vocabulary
+  claim every x: Int, y: Int {
+    result.now().flock.has(x, y) == (ducks.has(x, y) and not pond.is_rock(x, y))
+  }
 
   var flock = ducks
   flock.keep_only(pond.water)

@@ -20,17 +20,66 @@ pub fn Squares.new() -> Squares {
 
 pub fn Squares.has(self, x: Int, y: Int) -> Bool { is_on_grid(x, y) and (@rows[y] >> x) & 1 == 1 }
 
-pub fn Squares.is_empty(self) -> Bool { @rows.all(row => row == 0) }
+pub fn Squares.is_empty(self) -> Bool {
+  claim result == every x: Int, y: Int { not @has(x, y) }
 
-pub fn Squares.count(self) -> Int { @rows.sum(row => Int(row.count_ones())) }
+  proof equal_when_squares_are(self, Squares())
+  @rows.all(row => row == 0)
+}
 
-// The squares come in reading order.
+pub fn Squares.count(self) -> Int {
+  claim result == @list().size
+
+  @rows.sum(row => Int(row.count_ones()))
+}
+
+// How many of a row's first `x` squares are there.
+spec fn ones_below(row: u16, x: Int) -> Int {
+  if x <= 0 or x > grid_side { 0 } else { ones_below(row, x - 1) + Int((row >> (x - 1)) & 1) }
+}
+
+proof fn ones_are_counted(row: u16) {
+  claim ones_below(row, grid_side) == Int(row.count_ones()) by {
+    unfold ones_below(row, grid_side) 17
+  }
+}
+
+// Each square is listed once, since each comes strictly after the ones before it.
+pub spec fn is_in_reading_order(squares: [Square]) -> Bool {
+  every later in 0..squares.size {
+    every earlier in 0..later {
+      (a, b) = (squares[earlier], squares[later])
+      a.y < b.y or (a.y == b.y and a.x < b.x)
+    }
+  }
+}
+
 pub fn Squares.list(self) -> List<Square> {
+  claim every square: Square { result.has(square) == @has(square.x, square.y) }
+  claim is_in_reading_order(result)
+  claim result.size == @rows.sum(row => Int(row.count_ones()))
+
   var found = List<Square>()
   for y in 0..grid_side {
+    invariant every square: Square {
+      found.has(square) == (@has(square.x, square.y) and square.y < y)
+    }
+
+    invariant found.size == @rows[..y].sum(row => Int(row.count_ones()))
+
+    spec above = found.size
     for x in 0..grid_side {
+      invariant every square: Square {
+        found.has(square)
+          == (@has(square.x, square.y) and (square.y < y or (square.y == y and square.x < x)))
+      }
+
+      invariant found.size == above + ones_below(@rows[y], x)
+
       if @has(x, y) { found.push(Square { x, y }) }
     }
+
+    proof ones_are_counted(@rows[y])
   }
 
   found
