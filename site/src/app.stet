@@ -44,8 +44,8 @@ view Page() {
       </section>
       <section class="stage"><PondView/><Tally/></section>
       <section class="controls">
-        if play.is_solved and motion.casting is none and play.puzzle is some(puzzle) {
-          <Victory puzzle={puzzle} on.browse={@dialog = :ponds}/>
+        if play.stars is some(stars) and motion.casting is none and play.puzzle is some(puzzle) {
+          <Victory puzzle={puzzle} stars={stars} on.browse={@dialog = :ponds}/>
         } else {
           <CharmPanel/>
         }

@@ -14,20 +14,24 @@ pub type Place = lesson(Int) | daily(time.Date) | wild(Int) | challenge(code: Te
 
 pub const wild_ponds = 999_999
 
-// Only the workshop has no puzzle.
-pub data Outing {
-  place: Place,
-  heading: Text,
-  title: Text,
-  note: Text,
-  cheer: Text = usual_cheer,
-  puzzle: Puzzle?,
+// Only this file can make one, so a place always comes with its own puzzle.
+pub type Outing {
+  pub readonly place: Place,
+  pub readonly heading: Text,
+  pub readonly title: Text,
+  pub readonly note: Text,
+  pub readonly cheer: Text = usual_cheer,
+  pub readonly puzzle: Puzzle?,
 }
+  // Only the workshop has no puzzle.
+  claim (@puzzle is none) == (@place == :workshop)
 
 pub fn Outing.start(self) -> Series { @puzzle?.start() else lone_duck(11, 3) }
 
 // This is none if there's no such place, as when an address has been mistyped.
 pub fn Outing.to(place: Place) -> Outing? {
+  claim if result is some(outing) { outing.place == place }
+
   match place {
     :lesson(number) => if 1 <= number <= lessons.size { lesson_outing(number) } else { none }
     :daily(date) => daily_outing(date)

@@ -61,6 +61,21 @@ test "the workshop's spells outlast a visit to another pond, and a reload" {
   expect charms_cast(tab) == ["wad-eek-noo", "wad-eek-sop"]
 }
 
+test "the workshop's pond follows the player to no other, and is still there afterward" {
+  tab = small_workshop()
+  click_square(tab, 0, 0)
+  address = each("/?lesson=4", "/?day=2027-03-01", "/?wild=41", "/?challenge=5.21.22.345.1117")
+  tab.visit(address)
+  stranger = open_tab(address, browser: "stranger")
+  expect tab.screen() == stranger.screen()
+  expect tab.name_of(css("#pond")).starts_with("The pond, with 1 duck at")
+  expect tab.count(css(".placer")) == 0 and tab.count(css(".workbench")) == 0
+
+  tab.visit("/?workshop=open")
+  expect tab.name_of(css("#pond")) == "The pond, with 2 ducks at row 1 column 1, row 4 column 4"
+  expect tab.count(css(".placer")) == 1 and tab.count(css(".workbench")) == 1
+}
+
 test "shortening the charm drops a change to a syllable that's gone" {
   tab = small_workshop()
   tab.click("5")

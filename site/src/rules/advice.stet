@@ -11,6 +11,8 @@ pub type Advice = make(Change) | take_back(spells: Int)
 
 // This is none if the puzzle is already solved.
 pub fn advise(puzzle: Puzzle, attempt: Series) -> Advice? {
+  proved require puzzle.is_attempted_by(attempt)
+
   if puzzle.is_solved_by(attempt) { return none }
 
   for kept in reverse 0..=attempt.spells() {

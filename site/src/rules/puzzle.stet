@@ -37,7 +37,15 @@ pub fn Puzzle.start(self) -> Series {
   @recipe.after(0)
 }
 
+// An attempt begins as the recipe does. Any other series might simply begin with the target.
+pub spec fn Puzzle.is_attempted_by(self, attempt: Series) -> Bool {
+  attempt.pond == @recipe.pond
+    and attempt.vocabulary == @recipe.vocabulary
+    and attempt.steps[0] == @recipe.steps[0]
+}
+
 pub fn Puzzle.is_solved_by(self, attempt: Series) -> Bool {
+  proved require @is_attempted_by(attempt)
   claim result == every x: Int, y: Int { attempt.now().flock.has(x, y) == @target().has(x, y) }
 
   proof equal_when_squares_are(attempt.now().flock, @target())

@@ -1,17 +1,15 @@
 // The game that's being played, and the change that the player has in mind.
+import ../game { Game }
 import ../outing { Outing }
-import ../rules/advice { Advice, advise }
+import ../rules/advice { Advice }
 import ../rules/charm { Change, Charm, Syllable, changed }
 import ../rules/outcome { Outcome }
-import ../rules/score { stars_for }
 import ../rules/series { Series }
 import ./motion
 import ./progress
 import ./sound
 
-pub var outing = first_outing()
-pub var series = first_outing().start()
-pub var had_hint = false
+var game = Game(first_outing())
 
 // The latest hint, for as long as it still applies.
 pub var advice: Advice? = none
@@ -23,8 +21,12 @@ pub var picked: Syllable? = none
 // The syllable that a mouse is resting on, which is tried out without being picked.
 var hovered: Syllable? = none
 
+pub live outing = @game.outing
 pub live puzzle = @outing.puzzle
-pub live is_solved = @puzzle?.is_solved_by(@series) else false
+pub live series = @game.series
+pub live had_hint = @game.had_hint
+pub live is_solved = @game.is_solved()
+pub live stars = @game.stars()
 
 // The charm that Cast would say.
 pub live next_charm: Charm? = charm_with(@picked)
@@ -40,13 +42,17 @@ fn charm_with(syllable: Syllable?) -> Charm? {
 }
 
 pub fn begin(next: Outing) {
-  @outing = next
-  @had_hint = false
-  set_out(next.start())
+  @game = Game(next)
+  start_afresh()
 }
 
+// This is for the workshop alone, and panics on a pond that has a puzzle.
 pub fn set_out(start: Series) {
-  @series = start
+  @game.set_out(start)
+  start_afresh()
+}
+
+fn start_afresh() {
   @slot = 0
   forget_change()
   interrupt()
@@ -75,9 +81,7 @@ pub fn hover(syllable: Syllable?) {
 pub fn cast() {
   syllable = @picked else return
   before = @series.now().flock
-  if not @series.cast(Change { slot: @slot, syllable }) {
-    panic("only a legal change can be picked")
-  }
+  if not @game.cast(Change { slot: @slot, syllable }) { panic("only a legal change can be picked") }
 
   forget_change()
   outcome = Outcome(@series.pond, before, @series.now().charm)
@@ -85,18 +89,15 @@ pub fn cast() {
   sound.cast(@series.now().charm, outcome, @is_solved)
 
   // The stars are saved now, in case the player leaves before the copies have landed.
-  if @is_solved and @puzzle is some(solved) and @outing.place.record_name() is some(name) {
-    progress.record(name, stars_for(@series.spells(), solved.par(), @had_hint))
+  if @stars is some(earned) and @outing.place.record_name() is some(name) {
+    progress.record(name, earned)
   }
 }
 
 // Takes back every spell after the first `spells`.
 pub fn rewind(spells: Int) {
   if not (0 <= spells < @series.spells()) { return }
-
-  // Someone who starts a solved puzzle over is playing it afresh.
-  if @is_solved and spells == 0 { @had_hint = false }
-  @series.rewind(spells)
+  @game.rewind(spells)
   interrupt()
   forget_change()
 }
@@ -105,14 +106,13 @@ pub fn undo() { rewind(@series.spells() - 1) }
 
 // If the hint is a change, it's picked, and the player only has to cast it.
 pub fn ask_for_hint() {
-  given = advise(@puzzle else return, @series) else return
+  given = @game.take_hint() else return
   if given is :make(change) {
     choose_slot(change.slot)
     pick(change.syllable)
   }
 
   @advice = given
-  @had_hint = true
 }
 
 fn forget_change() {

@@ -1,16 +1,16 @@
 // Takes the charm's place once the wanted flock is on the pond.
 import icons { Icon }
 import ../rules/puzzle { Puzzle }
-import ../rules/score { stars_for }
+import ../rules/score { Stars }
 import ../state/play
 import ./stars { StarRow }
 
-pub view Victory(puzzle: Puzzle, on.browse) {
+pub view Victory(puzzle: Puzzle, stars: Stars, on.browse) {
   spells = play.series.spells()
 
   <div class="victory">
     <h3>"Just enough ducks!"</h3>
-    <div class="prize"><StarRow stars={stars_for(spells, puzzle.par(), play.had_hint)}/></div>
+    <div class="prize"><StarRow stars={stars}/></div>
     <ul>
       <Feat is_done={true}>"The wanted flock"</Feat>
       <Feat is_done={spells <= puzzle.par()}>

@@ -1,0 +1,81 @@
+// A visit to one pond: its puzzle, the spells cast there so far, and whether a hint was used.
+import ./outing { Outing }
+import ./rules/advice { Advice, advise }
+import ./rules/charm { Change, changed }
+import ./rules/score { Stars, stars_for }
+import ./rules/series { Series }
+
+// Only this file can write the fields, so the page can't get around the claim.
+pub type Game {
+  pub readonly outing: Outing,
+  pub readonly series: Series,
+  pub readonly had_hint: Bool,
+}
+  // The spells are cast on the poster's own pond, from its ducks and with its syllables.
+  claim if @outing.puzzle is some(puzzle) { puzzle.is_attempted_by(@series) }
+
+pub fn Game.new(outing: Outing) -> Game {
+  claim result.outing == outing and result.series.spells() == 0 and not result.had_hint
+
+  Game { outing, series: outing.start(), had_hint: false }
+}
+
+// Only the workshop's pond can be set out by hand.
+pub fn Game.set_out(edit self, series: Series) {
+  require @outing.puzzle is none
+  claim identical(self, Game { ..old self, series })
+
+  @series = series
+}
+
+pub fn Game.is_solved(self) -> Bool {
+  claim result == (@outing.puzzle is some(puzzle) and @series.now().flock == puzzle.target())
+
+  @outing.puzzle?.is_solved_by(@series) else false
+}
+
+// Returns false if that isn't a legal change.
+pub fn Game.cast(edit self, change: Change) -> Bool {
+  claim identical(self, Game { ..old self, series: @series })
+  claim result
+    == (@series.vocabulary.has(change.syllable)
+      and changed(old @series.now().charm, change) is not none)
+  claim if result {
+    @series.steps[..@series.spells()] == old @series.steps
+      and @series.now().charm[change.slot] == change.syllable
+  } else {
+    @series == old @series
+  }
+
+  @series.cast(change)
+}
+
+// Takes back every spell after the first `spells`.
+pub fn Game.rewind(edit self, spells: Int) {
+  require 0 <= spells < @series.spells()
+  claim @outing == old @outing and @series.steps == (old @series.steps)[..spells + 1]
+
+  // Someone who starts a solved puzzle over is playing it afresh.
+  if @is_solved() and spells == 0 { @had_hint = false }
+  @series.rewind(spells)
+}
+
+// This is none in the workshop, and once the puzzle is solved.
+pub fn Game.take_hint(edit self) -> Advice? {
+  claim identical(self, Game { ..old self, had_hint: old @had_hint or result is not none })
+
+  advice = try advise(try @outing.puzzle, @series)
+  @had_hint = true
+  advice
+}
+
+// This is none until the puzzle is solved.
+pub fn Game.stars(self) -> Stars? {
+  claim (result is not none) == @is_solved()
+  claim if result is some(stars) and @outing.puzzle is some(puzzle) {
+    stars == 1 + Int(@series.steps.size <= puzzle.recipe.steps.size) + Int(not @had_hint)
+  }
+
+  if not @is_solved() { return none }
+  stars_for(@series.spells(), (try @outing.puzzle).par(), @had_hint)
+}
