@@ -52,12 +52,22 @@ pub fn Game.cast(edit self, change: Change) -> Bool {
 
 // Takes back every spell after the first `spells`.
 pub fn Game.rewind(edit self, spells: Int) {
-  require 0 <= spells < @series.spells()
+  require 0 <= spells <= @series.spells()
   claim @outing == old @outing and @series.steps == (old @series.steps)[..spells + 1]
 
-  // Someone who starts a solved puzzle over is playing it afresh.
-  if @is_solved() and spells == 0 { @had_hint = false }
+  // Undo can't be used to dodge a hint's cost, even when it goes back to the start.
+  claim @had_hint == old @had_hint
+
   @series.rewind(spells)
+}
+
+// Someone who starts a solved puzzle over is playing it afresh.
+pub fn Game.restart(edit self) {
+  claim @outing == old @outing and @series.steps == [old @series.steps[0]]
+  claim @had_hint == (old @had_hint and not old @is_solved())
+
+  if @is_solved() { @had_hint = false }
+  @rewind(0)
 }
 
 // This is none in the workshop, and once the puzzle is solved.
@@ -75,6 +85,8 @@ pub fn Game.stars(self) -> Stars? {
   claim if result is some(stars) and @outing.puzzle is some(puzzle) {
     stars == 1 + Int(@series.steps.size <= puzzle.recipe.steps.size) + Int(not @had_hint)
   }
+
+  claim if @had_hint { result != 3 }
 
   if not @is_solved() { return none }
   stars_for(@series.spells(), (try @outing.puzzle).par(), @had_hint)

@@ -1,5 +1,6 @@
 import test_tabs { css, open_tab, role, wait }
 import ./playing { cast, charms_cast, follow_hints }
+import ./rules/charm { Syllable }
 
 with test_tabs
 
@@ -32,9 +33,40 @@ test "Restart doesn't wipe out a hint, until the puzzle has been solved" {
   tab.click("Restart")
   cast(tab, 1, :wad)
   expect tab.is_visible(role(:img, "2 stars from lessons"))
-  tab.click("Restart")
+  if each(true, false) { tab.click("Restart") } else { tab.press("r") }
   cast(tab, 1, :wad)
   expect tab.is_visible(role(:img, "3 stars from lessons"))
+}
+
+test "Undo after a hinted win doesn't wipe out the hint, even where that's back at the start" {
+  (lesson, last_syllable) = each((1, Syllable.wad), (2, Syllable.eek))
+  tab = open_tab("/?lesson={lesson}")
+  follow_hints(tab)
+  if each(true, false) { tab.click("Undo") } else { tab.press("u") }
+  cast(tab, 1, last_syllable)
+  expect tab.is_visible(role(:img, "2 of 3 stars")) and tab.is_visible("With a hint")
+  expect tab.is_visible(role(:img, "2 stars from lessons"))
+}
+
+test "the spellbook wipes out a hint only by going back to the start of a solved pond" {
+  tab = open_tab("/?lesson=2")
+  follow_hints(tab)
+  tab.click("Go back to spell 1: noo-quack, 2 ducks")
+  cast(tab, 1, :eek)
+  expect tab.is_visible(role(:img, "2 of 3 stars"))
+  tab.click("Go back to the start: wad-quack, 1 duck")
+  cast(tab, 1, :noo)
+  cast(tab, 1, :eek)
+  expect tab.is_visible(role(:img, "3 of 3 stars"))
+}
+
+test "a hint that only says to undo costs a star too" {
+  tab = open_tab("/")
+  cast(tab, 2, :wad)
+  tab.click("Hint")
+  tab.click("Undo")
+  cast(tab, 1, :wad)
+  expect tab.is_visible(role(:img, "2 stars from lessons"))
 }
 
 test "the apprentice says each charm aloud, and then goes back to the note" {

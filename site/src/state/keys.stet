@@ -38,7 +38,7 @@ pub fn press(event: KeyEvent) {
     :say(syllable) => play.pick(syllable)
     :cast => play.cast()
     :undo => play.undo()
-    :restart => play.rewind(0)
+    :restart => play.restart()
     :hint => play.ask_for_hint()
   }
 }

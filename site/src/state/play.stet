@@ -104,6 +104,13 @@ pub fn rewind(spells: Int) {
 
 pub fn undo() { rewind(@series.spells() - 1) }
 
+pub fn restart() {
+  if @series.spells() == 0 { return }
+  @game.restart()
+  interrupt()
+  forget_change()
+}
+
 // If the hint is a change, it's picked, and the player only has to cast it.
 pub fn ask_for_hint() {
   given = @game.take_hint() else return

@@ -17,7 +17,7 @@ pub view Spellbook() {
       <button class="ghost small end" disabled={@spells == 0} on.click={play.undo()}>
         <Icon name={icons.undo_2}/>"Undo"
       </button>
-      <button class="ghost small" disabled={@spells == 0} on.click={play.rewind(0)}>
+      <button class="ghost small" disabled={@spells == 0} on.click={play.restart()}>
         <Icon name={icons.rotate_ccw}/>"Restart"
       </button>
     </div>
@@ -38,7 +38,7 @@ view Entry(number: Int, step: Step, before: read Step?) {
     <button
       class="plain"
       aria-label="Go back to {moment}: {spelling(step.charm)}, {ducks}"
-      on.click={play.rewind(number)}
+      on.click={if number == 0 { play.restart() } else { play.rewind(number) }}
     >
       <span class="ordinal">
         if number == 0 { "·" } else { "{number}" }

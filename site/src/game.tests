@@ -1,0 +1,47 @@
+import ./rules/charm { Syllable }
+
+// The lessons that take one spell or two, where random moves often win.
+type ShortLesson = Int where 1 <= it <= 3
+type Slot = Int where 0 <= it < 2
+type Move = say(Slot, Syllable) | follow_recipe | follow_hint | undo | restart
+
+fn game_at(lesson: Int) -> Game { Game(Outing.to(:lesson(lesson)) else panic("it's a lesson")) }
+
+test "the stars agree with a plain count of spells and hints" (
+  lesson: ShortLesson,
+  moves: List<Move>,
+) {
+  var game = game_at(lesson)
+  puzzle = game.outing.puzzle else panic("a lesson has a puzzle")
+  var spells = 0, was_helped = false, has_won = false
+  for move in moves {
+    match move {
+      :say(slot, syllable) => if not has_won { spells += Int(game.cast(Change { slot, syllable })) }
+      :follow_recipe => if not has_won and puzzle.recipe.changes().get(spells) is some(change) {
+        spells += Int(game.cast(change))
+      }
+      :follow_hint => {
+        was_helped = was_helped or not has_won
+        if game.take_hint() is some(:make(change)) { spells += Int(game.cast(change)) }
+      }
+      :undo => if spells > 0 {
+        spells -= 1
+        game.rewind(spells)
+      }
+      :restart => {
+        (spells, was_helped) = (0, was_helped and not has_won)
+        game.restart()
+      }
+    }
+
+    has_won = game.series.now().flock.list() == puzzle.target().list()
+    earned = 3 - Int(spells > puzzle.par()) - Int(was_helped)
+    expect (game.stars() else 0) == if has_won { earned } else { 0 }
+  }
+}
+
+test "the workshop has no hints and no stars" {
+  var game = Game(Outing.to(:workshop) else panic("there's a workshop"))
+  game.set_out(game_at(1).outing.puzzle?.recipe else panic("a lesson has a puzzle"))
+  expect game.take_hint() is none and not game.had_hint and game.stars() is none
+}
