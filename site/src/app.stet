@@ -3,6 +3,8 @@ import icons { Icon }
 import router
 import site
 import widgets/toasts
+import ./game { Game }
+import ./rules/advice { advise }
 import ./state/keys
 import ./state/motion
 import ./state/play
@@ -21,6 +23,9 @@ import ./views/victory { Victory }
 import ./views/workbench { Workbench }
 
 const config = site.Config { base: "./" }
+
+// The page can't get advice without paying for it.
+claim never uses advise except [Game.take_hint]
 
 type Dialog = ponds | help
 

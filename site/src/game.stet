@@ -2,7 +2,7 @@
 import ./outing { Outing }
 import ./rules/advice { Advice, advise }
 import ./rules/charm { Change, changed }
-import ./rules/score { Stars, stars_for }
+import ./rules/score { Progress, Stars, stars_for }
 import ./rules/series { Series }
 
 // Only this file can write the fields, so the page can't get around the claim.
@@ -90,4 +90,17 @@ pub fn Game.stars(self) -> Stars? {
 
   if not @is_solved() { return none }
   stars_for(@series.spells(), (try @outing.puzzle).par(), @had_hint)
+}
+
+// A solved pond keeps the best that it has earned, and no other pond's stars change.
+pub fn Game.record_in(self, edit progress: Progress) {
+  claim every name: Text {
+    had = (old progress).stars(name)
+    progress.stars(name)
+      == if @outing.place.record_name() == name { max(had, @stars() else 0) } else { had }
+  }
+
+  if @stars() is some(earned) and @outing.place.record_name() is some(name) {
+    progress.record(name, earned)
+  }
 }

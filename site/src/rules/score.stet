@@ -26,6 +26,7 @@ pub fn Progress.record(edit self, name: Str, earned: Stars) {
 
   // Playing again never costs a star, here or on any other puzzle.
   claim every other, had in old @best { @stars(other) >= had }
+  claim every other: Text { other == name or @stars(other) == (old self).stars(other) }
 
   if earned > @stars(name) { @best[name] = earned }
 }

@@ -89,9 +89,7 @@ pub fn cast() {
   sound.cast(@series.now().charm, outcome, @is_solved)
 
   // The stars are saved now, in case the player leaves before the copies have landed.
-  if @stars is some(earned) and @outing.place.record_name() is some(name) {
-    progress.record(name, earned)
-  }
+  if @is_solved and @outing.place.record_name() is not none { progress.record(@game) }
 }
 
 // Takes back every spell after the first `spells`.

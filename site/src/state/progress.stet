@@ -1,7 +1,8 @@
 // The stars that have been earned, which are kept in the browser.
 import storage
+import ../game { Game }
 import ../lessons/book { lessons }
-import ../rules/score { Progress, Stars }
+import ../rules/score { Progress }
 
 live saved = storage.slot("too-many-ducks.progress", Progress())
 
@@ -9,7 +10,7 @@ pub live lesson_stars = lessons.sum(lesson => stars(lesson.title))
 
 pub fn stars(name: Str) -> Int { @saved.value.stars(name) }
 
-pub fn record(name: Text, earned: Stars) { @saved.change(it => it.record(name, earned)) }
+pub fn record(game: Game) { @saved.change(it => game.record_in(edit it)) }
 
 // The number of the first lesson that's still to be solved, or else of the last one.
 pub fn next_lesson() -> Int {
