@@ -44,6 +44,13 @@ pub spec fn Puzzle.is_attempted_by(self, attempt: Series) -> Bool {
     and attempt.steps[0] == @recipe.steps[0]
 }
 
+// No game that a player could play solves the puzzle in fewer spells than its par.
+pub spec fn Puzzle.par_is_fewest(self) -> Bool {
+  every attempt: Series {
+    if @is_attempted_by(attempt) and attempt.now().flock == @target() { attempt.spells() >= @par() }
+  }
+}
+
 pub fn Puzzle.is_solved_by(self, attempt: Series) -> Bool {
   proved require @is_attempted_by(attempt)
   claim result == every x: Int, y: Int { attempt.now().flock.has(x, y) == @target().has(x, y) }

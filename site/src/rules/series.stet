@@ -20,8 +20,8 @@ pub type Series {
   }
   // A syllable only comes into the charm from the vocabulary.
   claim every i in 1..@steps.size {
-    every syllable in @steps[i].charm {
-      @steps[i - 1].charm.has(syllable) or @vocabulary.has(syllable)
+    every slot, syllable in @steps[i].charm {
+      @steps[i - 1].charm.get(slot) == syllable or @vocabulary.has(syllable)
     }
   }
   // No duck is ever left sitting on a rock, or outside the pond.

@@ -6,7 +6,7 @@ import random { Rng }
 import ./charm { Change, Charm, slanting, straight }
 import ./pond { Pond }
 import ./puzzle { Puzzle }
-import ./search { shortest_route }
+import ./search { every_game_is_tried, shortest_route }
 import ./series { Series }
 import ./squares { Squares }
 
@@ -16,6 +16,8 @@ const candidates = 80
 
 // The same seed always gives the same puzzle, and its par is the fewest spells that solve it.
 pub fn wild_puzzle(seed: Int) -> Puzzle {
+  claim 3 <= result.par() <= 4 and result.par_is_fewest()
+
   var rng = random.new(seed)
   loop {
     start = random_start(edit rng)
@@ -24,11 +26,23 @@ pub fn wild_puzzle(seed: Int) -> Puzzle {
     spells = if start.now().charm.size == 3 { rng.between(3, 4) } else { 3 }
     var puzzles = List<Puzzle>()
     for _ in 0..candidates {
+      invariant every puzzle in puzzles { puzzle.is_attempted_by(start) and puzzle.par() == spells }
+
       if Puzzle.of(wander(edit rng, start, spells)) is some(puzzle) { puzzles.push(puzzle) }
     }
 
     best = puzzles.max_by(puzzle => appeal(puzzle.target())) else continue
-    if shortest_route(start, best.target(), spells - 1) is none { return best }
+    if shortest_route(start, best.target(), spells - 1) is none {
+      prove every attempt: Series {
+        if best.is_attempted_by(attempt) and attempt.now().flock == best.target() {
+          attempt.spells() >= spells
+        }
+      } by {
+        every_game_is_tried(start, attempt, 0)
+      }
+
+      return best
+    }
   }
 }
 
@@ -50,6 +64,9 @@ fn random_start(edit rng: Rng) -> Series {
 }
 
 fn wander(edit rng: Rng, start: Series, spells: Int) -> Series {
+  claim result.spells() == max(spells, start.spells()) and result.steps[0] == start.steps[0]
+  claim result.pond == start.pond and result.vocabulary == start.vocabulary
+
   var series = start
   while series.spells() < spells {
     slot = rng.below(series.now().charm.size)
