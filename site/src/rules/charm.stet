@@ -58,6 +58,8 @@ pub fn changed(charm: Charm, change: Change) -> Charm? {
 
 // The first change on the way from one charm to a different one of the same length.
 pub fn change_between(before: Charm, after: Charm) -> Change {
+  claim if differ_by_one_syllable(before, after) { changed(before, result) == after }
+
   for slot, syllable in after {
     if before[slot] != syllable { return Change { slot, syllable } }
   }

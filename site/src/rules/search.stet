@@ -68,6 +68,8 @@ pub spec fn leads_to(
   changes: [Change],
   target: Squares,
 ) -> Bool {
+  claim if result { can_reach(series, charm, flock, target, changes.size) }
+
   change = changes.first() else return flock == target
   next = changed(charm, change) else return false
   series.vocabulary.has(change.syllable)

@@ -71,7 +71,20 @@ pub fn Series.cast(edit self, change: Change) -> Bool {
 
 // Returns false, and keeps the spells before it, at the first change that isn't legal.
 pub fn Series.cast_all(edit self, changes: [Change]) -> Bool {
-  for change in changes {
+  spec before = old @spells()
+  claim identical(self, Series { ..old self, steps: @steps }) and (old @steps).is_prefix_of(@steps)
+  claim if result {
+    @spells() == before + changes.size and every i, change in changes {
+      changed(@steps[before + i].charm, change) == @steps[before + i + 1].charm
+    }
+  }
+
+  for done, change in changes {
+    invariant @spells() == before + done and (old @steps).is_prefix_of(@steps)
+    invariant every i in 0..done {
+      changed(@steps[before + i].charm, changes[i]) == @steps[before + i + 1].charm
+    }
+
     if not @cast(change) { return false }
   }
 
@@ -96,10 +109,29 @@ pub fn Series.after(self, spells: Int) -> Series {
 
 // The change that was made for each spell.
 pub fn Series.changes(self) -> List<Change> {
+  claim result.size == @spells()
+  claim every i, change in result {
+    changed(@steps[i].charm, change) == @steps[i + 1].charm and @vocabulary.has(change.syllable)
+  }
+
   List.filled_by(@spells(), i => change_between(@steps[i].charm, @steps[i + 1].charm))
 }
 
 // The most ducks that have been on the pond at once.
 pub fn Series.largest_flock(self) -> Int {
   @steps.map(step => step.flock.count()).max() else panic("a series has a first step")
+}
+
+// A series is settled by its pond, its start and its changes, so those are all that a link needs.
+pub proof fn same_changes_give_same_steps(a: Series, b: Series, spells: Int) {
+  require a.pond == b.pond
+    and a.steps[0] == b.steps[0]
+    and 0 <= spells <= min(a.spells(), b.spells())
+  require every i in 0..spells {
+    changed(a.steps[i].charm, b.changes()[i]) == a.steps[i + 1].charm
+  }
+
+  claim every i in 0..=spells { a.steps[i] == b.steps[i] }
+
+  if spells > 0 { same_changes_give_same_steps(a, b, spells - 1) }
 }
