@@ -19,6 +19,19 @@ pub fn lone_duck(side: Side, length: Length) -> Series {
 // already.
 pub fn with_piece(series: Series, piece: Piece, square: Square) -> Series {
   require series.pond.contains(square.x, square.y)
+  claim result.spells() == 0 and result.pond.side == series.pond.side
+  claim result.now().charm == series.steps[0].charm and result.vocabulary == series.vocabulary
+  claim every x: Int, y: Int {
+    was = piece_at(series, x, y)
+    piece_at(result, x, y)
+      == if x != square.x or y != square.y {
+        was
+      } else if was == piece {
+        none
+      } else {
+        some(piece)
+      }
+  }
 
   var pond = series.pond, ducks = series.steps[0].flock
   if piece == :rock or pond.is_rock(square.x, square.y) { pond.toggle_rock(square.x, square.y) }
@@ -26,7 +39,20 @@ pub fn with_piece(series: Series, piece: Piece, square: Square) -> Series {
   Series(pond, series.vocabulary, series.steps[0].charm, ducks)
 }
 
+spec fn piece_at(series: Series, x: Int, y: Int) -> Piece? {
+  if series.pond.is_rock(x, y) {
+    :rock
+  } else if series.steps[0].flock.has(x, y) {
+    :duck
+  } else {
+    none
+  }
+}
+
 pub fn with_length(series: Series, length: Length) -> Series {
+  claim result.spells() == 0 and result.now().charm.size == length
+  claim every x: Int, y: Int { piece_at(result, x, y) == piece_at(series, x, y) }
+
   Series(series.pond, series.vocabulary, opening[..length].list(), series.steps[0].flock)
 }
 

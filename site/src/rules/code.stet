@@ -28,6 +28,8 @@ fn coordinates(squares: [Square]) -> List<Int> { squares.flat_map(square => [squ
 
 // The series may use any syllable. This is none if the code is damaged, or a spell isn't legal.
 pub fn read_code(code: Str) -> Series? {
+  claim never panics
+
   [side, rocks, ducks, opening, spells] = code.split('.').list() else return none
   var pond = Pond(try Side.of(try side.parse_digits(16)))
   for rock in (try read_squares(rocks, pond)).list() { pond.toggle_rock(rock.x, rock.y) }
@@ -44,6 +46,12 @@ pub fn read_code(code: Str) -> Series? {
 }
 
 fn read_squares(field: Str, pond: Pond) -> Squares? {
+  claim if result is some(squares) {
+    every x: Int, y: Int {
+      if squares.has(x, y) { pond.contains(x, y) }
+    }
+  }
+
   var squares = Squares()
   for (x, y) in try read_pairs(field) {
     if not pond.contains(x, y) { return none }

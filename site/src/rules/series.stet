@@ -73,6 +73,7 @@ pub fn Series.cast(edit self, change: Change) -> Bool {
 pub fn Series.cast_all(edit self, changes: [Change]) -> Bool {
   spec before = old @spells()
   claim identical(self, Series { ..old self, steps: @steps }) and (old @steps).is_prefix_of(@steps)
+  claim result == are_legal(@vocabulary, old @now().charm, changes)
   claim if result {
     @spells() == before + changes.size and every i, change in changes {
       changed(@steps[before + i].charm, change) == @steps[before + i + 1].charm
@@ -80,6 +81,8 @@ pub fn Series.cast_all(edit self, changes: [Change]) -> Bool {
   }
 
   for done, change in changes {
+    invariant are_legal(@vocabulary, old @now().charm, changes)
+      == are_legal(@vocabulary, @now().charm, changes[done..])
     invariant @spells() == before + done and (old @steps).is_prefix_of(@steps)
     invariant every i in 0..done {
       changed(@steps[before + i].charm, changes[i]) == @steps[before + i + 1].charm
@@ -89,6 +92,13 @@ pub fn Series.cast_all(edit self, changes: [Change]) -> Bool {
   }
 
   true
+}
+
+// Each change, in its turn, puts a different syllable from the vocabulary in a slot of the charm.
+pub spec fn are_legal(vocabulary: [Syllable], charm: Charm, changes: [Change]) -> Bool {
+  change = changes.first() else return true
+  next = changed(charm, change) else return false
+  vocabulary.has(change.syllable) and are_legal(vocabulary, next, changes[1..])
 }
 
 // Takes back every spell after the first `spells`.
@@ -134,4 +144,17 @@ pub proof fn same_changes_give_same_steps(a: Series, b: Series, spells: Int) {
   claim every i in 0..=spells { a.steps[i] == b.steps[i] }
 
   if spells > 0 { same_changes_give_same_steps(a, b, spells - 1) }
+}
+
+// A series can be cast again with any vocabulary that has all the syllables that were said in it.
+pub proof fn changes_are_legal(series: Series, vocabulary: [Syllable], at: Int) {
+  require 0 <= at <= series.spells()
+  require every step in series.steps {
+    every syllable in step.charm { vocabulary.has(syllable) }
+  }
+
+  decreases series.spells() - at
+  claim are_legal(vocabulary, series.steps[at].charm, series.changes()[at..])
+
+  if at < series.spells() { changes_are_legal(series, vocabulary, at + 1) }
 }
