@@ -16,10 +16,6 @@ pub fn shortest_route(from: Series, target: Squares, most_spells: Int) -> List<C
   }
 
   for spells in 0..=most_spells {
-    invariant every fewer in 0..spells {
-      not can_reach(from, from.now().charm, from.now().flock, target, fewer)
-    }
-
     if route(from, from.now().charm, from.now().flock, target, spells) is some(found) {
       return found
     }

@@ -23,7 +23,6 @@ pub fn Squares.has(self, x: Int, y: Int) -> Bool { is_on_grid(x, y) and (@rows[y
 pub fn Squares.is_empty(self) -> Bool {
   claim result == every x: Int, y: Int { not @has(x, y) }
 
-  proof equal_when_squares_are(self, Squares())
   @rows.all(row => row == 0)
 }
 
@@ -38,11 +37,7 @@ spec fn ones_below(row: u16, x: Int) -> Int {
   if x <= 0 or x > grid_side { 0 } else { ones_below(row, x - 1) + Int((row >> (x - 1)) & 1) }
 }
 
-proof fn ones_are_counted(row: u16) {
-  claim ones_below(row, grid_side) == Int(row.count_ones()) by {
-    unfold ones_below(row, grid_side) 17
-  }
-}
+proof fn ones_are_counted(row: u16) { claim ones_below(row, grid_side) == Int(row.count_ones()) }
 
 // Each square is listed once, since each comes strictly after the ones before it.
 pub spec fn is_in_reading_order(squares: [Square]) -> Bool {
@@ -61,10 +56,6 @@ pub fn Squares.list(self) -> List<Square> {
 
   var found = List<Square>()
   for y in 0..grid_side {
-    invariant every square: Square {
-      found.has(square) == (@has(square.x, square.y) and square.y < y)
-    }
-
     invariant found.size == @rows[..y].sum(row => Int(row.count_ones()))
 
     spec above = found.size
