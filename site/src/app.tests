@@ -93,6 +93,15 @@ test "a player who has lost every duck is told what to do" {
   expect tally(tab) == "Not a duck left. Undo will bring them back."
 }
 
+test "a huge flock is counted the same under the pond, in the spellbook and aloud" {
+  tab = open_tab("/?lesson=24")
+  expect tally(tab) == "1 of 1 lily pad filled, 114 stray ducks"
+  expect duck_counts(tab) == ["115 ducks"]
+  spoken = tab.name_of(css("#pond"))
+  expect spoken.starts_with("The pond, with 115 ducks at row 1 column 3, row 1 column 4, ")
+  expect spoken.ends_with(", row 13 column 12") and spoken.split(',').list().size == 1 + 115
+}
+
 test "a cast takes a moment to play out, and Undo in the middle of it puts the pond straight back" {
   tab = open_tab("/")
   cast(tab, 2, :wad)

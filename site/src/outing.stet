@@ -119,6 +119,8 @@ pub fn Place.next(self) -> Place? {
 // The name that this pond's stars are saved under, if they're saved. Browsers hold these names
 // already, so one that changes loses its stars. saving.tests pins them.
 pub fn Place.record_name(self) -> Text? {
+  claim if result is not none { self is :lesson(_) | :daily(_) }
+
   match self {
     :lesson(number) => lessons.get(number - 1)?.title
     :daily(date) => "{date}"

@@ -41,6 +41,20 @@ test "any series reads back from its code, and a challenge wants the flock that 
   if challenge_from(series) is some(puzzle) { expect puzzle.target() == series.now().flock }
 }
 
+test "the largest pond reads back, when it's full of ducks or of rocks" {
+  var pond = Pond(15)
+  if each(false, true) {
+    for square in Pond(15).water.list()[2..] { pond.toggle_rock(square.x, square.y) }
+  }
+
+  var series = Series(pond, Syllable.all, [:quack, :fizz, :fizz, :dab, :dab], pond.water)
+  for turn in 0..200 {
+    expect series.cast(Change { slot: 4, syllable: Syllable.all[turn % 9] })
+  }
+
+  expect read_code(code_of(series)) == series
+}
+
 test "a code with one wrong character is refused, or reads as some other sound series" {
   var bytes = "5.21.22.345.1117".bytes.list()
   bytes[each(0..16)] = each("0259af.-".bytes)
