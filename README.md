@@ -32,36 +32,87 @@ Where the brief is silent, this page decides as follows.
   charm that was last said, so the first spell changes a syllable too.
 - A syllable may be said twice. Its two copies cancel like any others.
 - A solved pond earns a star, another for making par, and another for using no hint. Undo is free.
-  A hint counts until the pond is opened again, or is solved and restarted.
+  A hint counts until the pond is opened again, or is restarted while it's solved. Going back to the
+  start in the spellbook is a restart, but Undo never is, even on a pond that takes one spell.
 - Par is the fewest spells possible, except in a friend's challenge, where it's how many they took.
   A challenge has at most eight spells, and offers only the syllables that were said in it.
+- A wild pond, or a pond of the day, takes three or four spells and wants at least one duck.
+- A wild number or a date always gives the same puzzle, since people share those addresses.
+- Each day has its own seed and its own stars. Two seeds can happen to give the same pond: from 2027
+  to 2036, 11 days repeat an earlier one.
+- Stars that are in a browser stay good. They're saved under a lesson's title or a day's date, so a
+  lesson can't be renamed without moving its stars. Wild ponds and challenges save none.
 
 ## What's proved
 
-These hold for every pond, flock and charm. The claims are in site/src/rules.
+These hold for every pond, flock and charm. The claims are in site/src/rules, game.stet and
+outing.stet, with one in app.stet. They're about values, and say nothing of what a view draws.
+Unless it says otherwise, each is about a call that ends without a panic.
+
+**Casting**
 
 - A cast leaves a duck on exactly the squares that aren't rock and get an odd number of copies.
 - In any game, each flock is the one before with the next charm cast on it, each charm differs from
   the one before in exactly one place, and no duck is ever on a rock or outside the pond.
 - A change is accepted exactly when it puts a different syllable, from the pond's own list, in a
   place that the charm has. A refused change alters nothing, and Undo keeps the earlier spells.
-- A puzzle's target is the last flock of such a game, and the player starts where that game did.
-  That covers lessons, wild ponds and links alike, since there's no other way to make a puzzle.
+- A syllable's spoken direction, such as "up and left", is the way that its copy goes.
+- The list of a flock's ducks, or of a pond's rocks, has each of them once and nothing else, in
+  reading order. A flock's count is the length of its list.
+- The forecast that's worked out for a charm leaves ducks on exactly the squares that the cast does.
+
+**Puzzles**
+
+- A game begins with the pond, the syllables, the charm and the ducks that it's given, less any
+  ducks that are on rocks.
+- A puzzle's target is the last flock of such a game, and has at least one duck. That covers
+  lessons, wild ponds and links alike, since there's no other way to make a puzzle.
+- On every pond but the workshop, the player's game has the pond, the start and the syllables of
+  that pond's puzzle. No other game can be judged against it.
 - A puzzle counts as solved exactly when the ducks are on the target's squares and no others.
-- Three stars go with par and no hint, and one star with neither. Recording a result never lowers
-  any pond's stars.
+- The search for a shorter way misses no game that a player could play.
+- The par of a wild pond or a pond of the day is three or four, and no game solves it in fewer.
+- A change that a hint names is legal, and leaves a way to finish within par. A hint never asks to
+  undo more spells than were cast.
+
+**Stars**
+
+- A pond earns stars only when it's solved: one, another within par, and another with no hint.
+- The page can't get a hint without its counting. Casting and Undo don't wipe it out, and Restart
+  does so only on a solved pond.
+- Recording a win keeps the best result under that pond's name, and changes no other name's stars.
+  Only lessons and days have names. No two days have the same name, or the same seed.
+
+**The workshop and links**
+
+- Placing a duck or a rock changes that square alone, and a new length of charm moves neither.
+- A game becomes a challenge exactly when it has at most eight spells and ends with a new flock that
+  isn't empty. The challenge has that game's pond and steps, and just the syllables that were said.
+- Reading a link's code and making a challenge of it never panic, whatever the code holds.
+
+## What's checked as the page runs
+
+- That only the workshop's pond is set out by hand. Anywhere else it would panic, and change nothing.
+- That a lesson's charms are a legal series that leaves a new flock. The tests build all 24.
 
 ## What's only tested
 
-- That each syllable's offset matches its arrow.
-- That no lesson can be solved in fewer spells than its par. A wild pond's par is checked by the
-  same search when the pond is made, and that search is only tested.
-- That following the hints solves a puzzle within par. Off the known solution, a hint looks three
-  spells ahead, so it may ask for an Undo that wasn't strictly needed.
-- That the forecast, the animation and the count of copies agree with the real cast.
-- That a link reads back as the game that it came from, and that a malformed one is refused.
-- All of the page itself: its buttons, keys, touch, saving and fit on a phone. The tests read the
-  pond and the poster back from their pixels, and play every lesson through.
+- That each syllable's arrow and key match its offset.
+- That no lesson can be solved in fewer spells than its par. A test runs the proved search on each.
+- That an address keeps its puzzle. The tests pin wild ponds 1 to 300, every day of 2027 and a few
+  later ones, and two of them on the page too. No two days of 2027 have the same pond.
+- That making a wild pond comes to an end. All 999,999 were made once, outside the tests.
+- That a browser's saved stars, workshop and sound setting are still read, and that each lesson has
+  a name of its own.
+- That there's always a hint, and that following the hints solves a puzzle within par. Off the known
+  solution, a hint looks three spells ahead, so it may ask for an Undo that wasn't strictly needed.
+- The forecast's counts of copies that pair up or are lost, and the paths that copies fly.
+- That a link reads back as the game that it came from, and that a damaged one is refused or reads
+  as some other legal game.
+- That resizing the workshop's pond keeps what still fits.
+- All of the page itself: that its buttons, keys and touches make the right moves, that it draws the
+  game and its forecast, saves each win, and fits a phone. The tests read the pond and the poster
+  back from their pixels, and play every lesson through.
 
 Nothing checks what the sounds sound like, or the advice in the apprentice's notes.
 
@@ -72,6 +123,7 @@ Nothing checks what the sounds sound like, or the advice in the apprentice's not
 | rules/ | Casting, games, puzzles, hints, wild ponds and links, with no vars or views |
 | lessons/ | The 24 lessons, each as a map and a series of charms |
 | outing.stet | The ponds that can be visited, and their addresses |
+| game.stet | A visit to one pond: its puzzle, spells, hint and stars |
 | state/ | The game in progress, saving, keys, sound and the animation's clock |
 | paint/ | Everything that's drawn on a canvas |
 | views/, app.stet | The markup, with a style sheet beside each view |
