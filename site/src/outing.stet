@@ -31,6 +31,9 @@ pub fn Outing.start(self) -> Series { @puzzle?.start() else lone_duck(11, 3) }
 // This is none if there's no such place, as when an address has been mistyped.
 pub fn Outing.to(place: Place) -> Outing? {
   claim if result is some(outing) { outing.place == place }
+  claim if place is :daily(_) | :wild(_) and result?.puzzle is some(puzzle) {
+    3 <= puzzle.par() <= 4 and puzzle.par_is_fewest()
+  }
 
   match place {
     :lesson(number) => if 1 <= number <= lessons.size { lesson_outing(number) } else { none }
