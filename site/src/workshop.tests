@@ -117,3 +117,14 @@ test "the workshop says why a series can't be a challenge" {
   expect tab.is_visible("A challenge can have 8 spells at most.")
     and not tab.is_visible("Copy the link")
 }
+
+test "a tab that was left open doesn't save its old pond over another tab's work" {
+  (left_open, busy) = (small_workshop(), small_workshop())
+  click_square(busy, 0, 0)
+  cast(busy, 3, :sop)
+  cast(left_open, 1, :dab)
+  busy.reload()
+  expect charms_cast(busy) == ["wad-eek-noo", "wad-eek-sop", "dab-eek-sop"]
+  busy.click("Restart")
+  expect busy.name_of(css("#pond")) == "The pond, with 2 ducks at row 1 column 1, row 4 column 4"
+}
