@@ -1,0 +1,67 @@
+// Whatever someone does in the workshop, what they've made there isn't lost.
+import test_tabs { BrowserTab, css, open_tab }
+import ./playing { charms_cast }
+import ./rules/arranging { Piece }
+import ./rules/charm { Syllable }
+import ./state/keys { key_for }
+
+with test_tabs
+
+type Reach = Int where 0 <= it <= 7
+type Across = seven | nine | fifteen
+
+type Move =
+  | place(Piece, Reach)
+  | cast(Syllable)
+  | undo
+  | restart
+  | resize(Across)
+  | lengthen
+  | clear
+
+// A move that the page doesn't offer just now does nothing.
+fn make(tab: BrowserTab, move: Move) {
+  can_arrange = tab.count(css(".placer")) == 1
+  match move {
+    :place(piece, reach) => if can_arrange {
+      // The cursor starts from the middle again once the focus has left the pond.
+      tab.focus(css(".placer"))
+      tab.click(if piece == :duck { "Ducks" } else { "Rocks" })
+      for _ in 0..=reach { tab.press_in(css(".placer"), "right") }
+      tab.press("space")
+    }
+    :cast(syllable) => {
+      tab.press(key_for(syllable))
+      tab.press("f")
+    }
+    :undo => tab.press("u")
+    :restart => tab.press("r")
+    :resize(across) => if can_arrange { tab.click(["7", "9", "15"][Int(across)]) }
+    :lengthen => if can_arrange { tab.click("5") }
+    :clear => if can_arrange { tab.click("Back to one duck") }
+  }
+}
+
+// The ducks and spells that are shown, and the saved code, which has the rocks and the size too.
+fn work(tab: BrowserTab) -> (Text, List<Text>, Text?) {
+  (tab.name_of(css("#pond")), charms_cast(tab), tab.stored(:local, "too-many-ducks.workshop"))
+}
+
+type Which = first | second
+type Turns = List<(Which, Move)> where it.size <= 8
+
+test "moves that are spread over two tabs leave the same work as they do in one" (turns: Turns) {
+  set_time_limit(2m)
+  tabs = [open_tab("/?workshop=open"), open_tab("/?workshop=open")]
+  alone = open_tab("/?workshop=open", browser: "alone")
+  at_lesson = open_tab("/?lesson=4")
+  lesson = at_lesson.name_of(css("#pond"))
+  for (which, move) in turns {
+    make(tabs[Int(which)], move)
+    make(alone, move)
+    for tab in tabs { expect work(tab) == work(alone) }
+  }
+
+  expect at_lesson.name_of(css("#pond")) == lesson
+  expect work(open_tab("/?workshop=open")) == work(alone)
+}
