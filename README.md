@@ -42,6 +42,7 @@ Where the brief is silent, this page decides as follows.
   to 2036, 11 days repeat an earlier one.
 - Stars that are in a browser stay good. They're saved under a lesson's title or a day's date, so a
   lesson can't be renamed without moving its stars. Wild ponds and challenges save none.
+- A browser has one workshop. Every tab that has it open shows the latest move, whichever made it.
 
 ## What's proved
 
@@ -110,6 +111,7 @@ Unless it says otherwise, each is about a call that ends without a panic.
 - That a link reads back as the game that it came from, and that a damaged one is refused or reads
   as some other legal game.
 - That resizing the workshop's pond keeps what still fits.
+- That two tabs keep each other's stars, and each other's moves in the workshop.
 - All of the page itself: that its buttons, keys and touches make the right moves, that it draws the
   game and its forecast, saves each win, and fits a phone. The tests read the pond and the poster
   back from their pixels, and play every lesson through.

@@ -10,7 +10,7 @@ import ./workshop
 pub fn follow_address() {
   if outing_in_address() is some(outing) {
     play.begin(outing)
-    if outing.place == :workshop { workshop.restore() }
+    workshop.restore()
     return
   }
 

@@ -1,12 +1,12 @@
 // The workshop, where there's no target and the player sets out the pond. Its work is kept in the
-// browser.
+// browser, and is the same in every tab.
 import storage
 import ../rules/arranging { Piece, with_piece }
 import ../rules/code { code_of, read_code }
 import ../rules/squares { Square }
 import ./play
 
-live saved = storage.slot("too-many-ducks.workshop", "")
+live saved = storage.slot("too-many-ducks.workshop", "", on.outside_change: restore())
 
 // What a click on the pond puts there.
 pub var piece = Piece.duck
@@ -31,11 +31,14 @@ task save {
   run while @is_open
   restart on play.series
 
-  @saved.set(code_of(play.series))
+  // Saving a pond that just came from another tab could undo that tab's next move.
+  code = code_of(play.series)
+  if code != @saved.value { @saved.set(code) }
 }
 
+// This does nothing at any other pond.
 pub fn restore() {
-  if read_code(@saved.value) is some(series) { play.set_out(series) }
+  if @is_open and read_code(@saved.value) is some(series) { play.set_out(series) }
 }
 
 pub fn choose_piece(chosen: Piece) { @piece = chosen }
