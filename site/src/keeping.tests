@@ -1,4 +1,5 @@
 // Whatever someone does in the workshop, what they've made there isn't lost.
+import random { Rng }
 import test_tabs { BrowserTab, css, open_tab }
 import ./playing { charms_cast }
 import ./rules/arranging { Piece }
@@ -7,17 +8,27 @@ import ./state/keys { key_for }
 
 with test_tabs
 
-type Reach = Int where 0 <= it <= 7
-type Across = seven | nine | fifteen
-
 type Move =
-  | place(Piece, Reach)
+  | place(Piece, reach: Int)
   | cast(Syllable)
   | undo
   | restart
-  | resize(Across)
+  | resize(side: Int)
   | lengthen
   | clear
+
+// Every kind of move, in a drawn order. Opening tabs is slow, so each test takes a few long walks
+// in place of many short ones.
+fn drawn_moves(edit rng: Rng) -> List<Move> {
+  var moves: List<Move> = [:lengthen, :clear, :clear, :resize(7), :resize(9), :resize(15)]
+  for _ in 0..4 {
+    moves.extend([:place(:duck, rng.below(8)), :place(:rock, rng.below(8)), :undo, :restart])
+    moves.push(:cast(Syllable.all[rng.below(9)]))
+  }
+
+  rng.shuffle(edit moves)
+  moves
+}
 
 // A move that the page doesn't offer just now does nothing.
 fn make(tab: BrowserTab, move: Move) {
@@ -36,7 +47,7 @@ fn make(tab: BrowserTab, move: Move) {
     }
     :undo => tab.press("u")
     :restart => tab.press("r")
-    :resize(across) => if can_arrange { tab.click(["7", "9", "15"][Int(across)]) }
+    :resize(side) => if can_arrange { tab.click("{side}") }
     :lengthen => if can_arrange { tab.click("5") }
     :clear => if can_arrange { tab.click("Back to one duck") }
   }
@@ -47,17 +58,15 @@ fn work(tab: BrowserTab) -> (Text, List<Text>, Text?) {
   (tab.name_of(css("#pond")), charms_cast(tab), tab.stored(:local, "too-many-ducks.workshop"))
 }
 
-type Which = first | second
-type Turns = List<(Which, Move)> where it.size <= 8
-
-test "moves that are spread over two tabs leave the same work as they do in one" (turns: Turns) {
-  set_time_limit(2m)
+test "moves that are spread over two tabs leave the same work as they do in one" {
+  set_time_limit(4m)
+  var rng = random.new(each(1..=3))
   tabs = [open_tab("/?workshop=open"), open_tab("/?workshop=open")]
   alone = open_tab("/?workshop=open", browser: "alone")
   at_lesson = open_tab("/?lesson=4")
   lesson = at_lesson.name_of(css("#pond"))
-  for (which, move) in turns {
-    make(tabs[Int(which)], move)
+  for move in drawn_moves(edit rng) {
+    make(tabs[rng.below(2)], move)
     make(alone, move)
     for tab in tabs { expect work(tab) == work(alone) }
   }
