@@ -128,3 +128,22 @@ test "a tab that was left open doesn't save its old pond over another tab's work
   busy.click("Restart")
   expect busy.name_of(css("#pond")) == "The pond, with 2 ducks at row 1 column 1, row 4 column 4"
 }
+
+test "ducks and rocks that went with a smaller pond, or the eraser, can be put back" {
+  tab = small_workshop()
+  click_square(tab, 0, 0)
+  tab.click("15")
+  tab.click("Rocks")
+  for key in ["left", "left", "left", "left", "left", "left", "space"] {
+    tab.press_in(css(".placer"), key)
+  }
+
+  made = `"f.27.4477.351."`
+  expect tab.stored(:local, "too-many-ducks.workshop") == made
+  tab.click(each("7", "Back to one duck"))
+  tab.click("15")
+  expect tab.stored(:local, "too-many-ducks.workshop") != made
+  expect tab.is_visible("Put it back")
+  tab.click("Put it back")
+  expect tab.stored(:local, "too-many-ducks.workshop") == made and tab.is_disabled("Put it back")
+}
