@@ -74,3 +74,24 @@ test "moves that are spread over two tabs leave the same work as they do in one"
   expect at_lesson.name_of(css("#pond")) == lesson
   expect work(open_tab("/?workshop=open")) == work(alone)
 }
+
+test "the work as it stood after the last piece or spell can be put back, whatever came after" {
+  set_time_limit(4m)
+  var rng = random.new(each(4..=6))
+  tab = open_tab("/?workshop=open")
+  var made = work(tab)
+  for move in drawn_moves(edit rng) {
+    before = work(tab)
+    make(tab, move)
+    if move is :place(_, _) | :cast(_) {
+      if work(tab) != before { made = work(tab) }
+    } else if rng.chance(0.4) {
+      make(tab, :restart)
+      if tab.is_visible("Put it back") and tab.is_enabled("Put it back") {
+        tab.click("Put it back")
+      }
+
+      expect work(tab) == made
+    }
+  }
+}
