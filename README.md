@@ -43,6 +43,9 @@ Where the brief is silent, this page decides as follows.
 - Stars that are in a browser stay good. They're saved under a lesson's title or a day's date, so a
   lesson can't be renamed without moving its stars. Wild ponds and challenges save none.
 - A browser has one workshop. Every tab that has it open shows the latest move, whichever made it.
+- "Put it back" returns the workshop to how it stood after the last piece was placed or spell was
+  cast, so a resize, the eraser or Restart can be taken back. That lasts until the workshop is left
+  or reloaded, or another tab changes it.
 
 ## What's proved
 
@@ -110,7 +113,7 @@ Unless it says otherwise, each is about a call that ends without a panic.
 - The forecast's counts of copies that pair up or are lost, and the paths that copies fly.
 - That a link reads back as the game that it came from, and that a damaged one is refused or reads
   as some other legal game.
-- That resizing the workshop's pond keeps what still fits.
+- That resizing the workshop's pond keeps what still fits, and that "Put it back" restores the rest.
 - That two tabs keep each other's stars, and each other's moves in the workshop.
 - All of the page itself: that its buttons, keys and touches make the right moves, that it draws the
   game and its forecast, saves each win, and fits a phone. The tests read the pond and the poster
@@ -131,4 +134,5 @@ Nothing checks what the sounds sound like, or the advice in the apprentice's not
 | views/, app.stet | The markup, with a style sheet beside each view |
 
 The page uses Stet's look, icons, dialog, toasts and shortcuts. It leaves out extra/undo, because a
-game already holds all of its steps, and the rules are proved about that list.
+game already holds all of its steps, and the rules are proved about that list. "Put it back" keeps
+just one earlier pond.

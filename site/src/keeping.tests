@@ -87,11 +87,20 @@ test "the work as it stood after the last piece or spell can be put back, whatev
       if work(tab) != before { made = work(tab) }
     } else if rng.chance(0.4) {
       make(tab, :restart)
-      if tab.is_visible("Put it back") and tab.is_enabled("Put it back") {
-        tab.click("Put it back")
-      }
-
+      if work(tab) != made { tab.click("Put it back") }
       expect work(tab) == made
     }
   }
+}
+
+test "putting a pond back can't erase what another tab has made since" {
+  (one, other) = (open_tab("/?workshop=open"), open_tab("/?workshop=open"))
+  make(one, :place(:duck, 1))
+  make(one, :clear)
+  expect one.is_enabled("Put it back")
+  make(other, :place(:duck, 2))
+  expect one.is_disabled("Put it back")
+  make(one, :clear)
+  one.click("Put it back")
+  expect other.name_of(css("#pond")) == "The pond, with 2 ducks at row 6 column 6, row 6 column 8"
 }

@@ -143,7 +143,6 @@ test "ducks and rocks that went with a smaller pond, or the eraser, can be put b
   tab.click(each("7", "Back to one duck"))
   tab.click("15")
   expect tab.stored(:local, "too-many-ducks.workshop") != made
-  expect tab.is_visible("Put it back")
   tab.click("Put it back")
   expect tab.stored(:local, "too-many-ducks.workshop") == made and tab.is_disabled("Put it back")
 }

@@ -11,6 +11,10 @@ import ./sound
 
 var game = Game(first_outing())
 
+// The series as it was opened, or as it stood after the last spell or piece. Moves that take things
+// away leave this alone, so that the workshop can put them back.
+pub var handiwork = first_outing().start()
+
 // The latest hint, for as long as it still applies.
 pub var advice: Advice? = none
 
@@ -43,6 +47,7 @@ fn charm_with(syllable: Syllable?) -> Charm? {
 
 pub fn begin(next: Outing) {
   @game = Game(next)
+  keep_as_handiwork()
   start_afresh()
 }
 
@@ -51,6 +56,8 @@ pub fn set_out(start: Series) {
   @game.set_out(start)
   start_afresh()
 }
+
+pub fn keep_as_handiwork() { @handiwork = @series }
 
 fn start_afresh() {
   @slot = 0
@@ -83,6 +90,7 @@ pub fn cast() {
   before = @series.now().flock
   if not @game.cast(Change { slot: @slot, syllable }) { panic("only a legal change can be picked") }
 
+  keep_as_handiwork()
   forget_change()
   outcome = Outcome(@series.pond, before, @series.now().charm)
   motion.show(outcome)

@@ -19,6 +19,8 @@ live is_open = play.outing.place == :workshop
 // Moving a rock under spells that have been cast would change what they did.
 pub live can_arrange = @is_open and play.series.spells() == 0
 
+pub live can_put_back = @can_arrange and play.series != play.handiwork
+
 pub live cursor: Square? = if @can_arrange
     and @pointed is some(square)
     and play.series.pond.contains(square.x, square.y) {
@@ -38,8 +40,13 @@ task save {
 
 // This does nothing at any other pond.
 pub fn restore() {
-  if @is_open and read_code(@saved.value) is some(series) { play.set_out(series) }
+  if @is_open and read_code(@saved.value) is some(series) {
+    play.set_out(series)
+    play.keep_as_handiwork()
+  }
 }
+
+pub fn put_back() { play.set_out(play.handiwork) }
 
 pub fn choose_piece(chosen: Piece) { @piece = chosen }
 
@@ -58,4 +65,5 @@ pub fn move_cursor(dx: Int, dy: Int) {
 pub fn place_piece() {
   square = @cursor else return
   play.set_out(with_piece(play.series, @piece, square))
+  play.keep_as_handiwork()
 }

@@ -2,7 +2,7 @@
   display: grid;
   align-content: center;
   gap: 0.6rem;
-  min-height: 17rem;
+  min-height: 17.75rem;
   padding: 0.85rem;
   border: 1px solid var(--edge);
   border-radius: 16px;

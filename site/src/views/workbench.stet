@@ -49,12 +49,17 @@ view Arranging() {
       </button>
     }
   </Options>
-  <button
-    class="ghost small"
-    on.click={play.set_out(lone_duck(play.series.pond.side, play.series.now().charm.size))}
-  >
-    <Icon name={icons.eraser}/>"Back to one duck"
-  </button>
+  <div class="options">
+    <button
+      class="ghost small"
+      on.click={play.set_out(lone_duck(play.series.pond.side, play.series.now().charm.size))}
+    >
+      <Icon name={icons.eraser}/>"Back to one duck"
+    </button>
+    <button class="ghost small" disabled={not workshop.can_put_back} on.click={workshop.put_back()}>
+      <Icon name={icons.undo_2}/>"Put it back"
+    </button>
+  </div>
 }
 
 view Options(label: Str, children: view()) {
