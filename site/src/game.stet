@@ -74,6 +74,13 @@ pub fn Game.restart(edit self) {
 pub fn Game.take_hint(edit self) -> Advice? {
   claim identical(self, Game { ..old self, had_hint: old @had_hint or result is not none })
 
+  // The hint is for this game as it stands, so all that's proved of `advise` holds for it.
+  claim if @outing.puzzle is some(puzzle) {
+    result == advise(puzzle, @series)
+  } else {
+    result is none
+  }
+
   advice = try advise(try @outing.puzzle, @series)
   @had_hint = true
   advice
