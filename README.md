@@ -8,8 +8,9 @@ Choose a syllable, say another in its place, and cast. The pond shows what will 
 do. Get a duck onto every lily pad, and none anywhere else, in as few spells as the poster says.
 It works with a mouse, a finger or the keys that "How to play" lists.
 
-There are 24 lessons, a pond of the day, numbered wild ponds, and a workshop where any flock that
-you make can be sent to a friend as a link. Stars and the workshop's pond are kept in the browser.
+There are 24 lessons, a pond of the day, numbered wild ponds, and a workshop where a flock that
+you make in up to eight spells can be sent to a friend as a link. Stars and the workshop's pond are
+kept in the browser.
 
     stet run --watch    # serves the page on port 8080
     stet test           # runs the tests, many of them in Chromium
@@ -17,6 +18,19 @@ you make can be sent to a friend as a link. Stars and the workshop's pond are ke
     stet release        # writes the site to site/dist, which works from any folder
 
 It's written in Stet, whose pages are experimental. It has only been tried in Chromium.
+
+## Questions for the owner
+
+- **Should a hint outlast a reload?** Today it doesn't. Take the hints, reload and cast the same
+  spells, and the pond earns three stars "without a hint". The hint could be saved with the stars,
+  but then there'd have to be some way to earn that star later.
+- **Should a link that has lost its last spells be refused?** Today it opens as a shorter puzzle,
+  with no warning: `?challenge=5.21.22.345.1117` wants four ducks, and two without its last two
+  digits. New links could carry a check, though a link without one would still have to open.
+- **Should a game in progress be saved?** Today only the workshop's is, so a reload or a visit to
+  another pond starts a puzzle over.
+- **Should a screen reader be told of the rocks?** Today it hears where the ducks are and where
+  they're wanted, but not the rocks or the pond's size.
 
 ## The rules
 
@@ -74,7 +88,7 @@ Unless it says otherwise, each is about a call that ends without a panic.
 - On every pond but the workshop, the player's game has the pond, the start and the syllables of
   that pond's puzzle. No other game can be judged against it.
 - A puzzle counts as solved exactly when the ducks are on the target's squares and no others.
-- The search for a shorter way misses no game that a player could play.
+- The search for a shorter way misses no game of up to as many spells as it's asked to try.
 - The par of a wild pond or a pond of the day is three or four, and no game solves it in fewer.
 - A change that a hint names is legal, and leaves a way to finish within par. A hint never asks to
   undo more spells than were cast.
@@ -82,8 +96,9 @@ Unless it says otherwise, each is about a call that ends without a panic.
 **Stars**
 
 - A pond earns stars only when it's solved: one, another within par, and another with no hint.
-- The page can't get a hint without its counting. Casting and Undo don't wipe it out, and Restart
-  does so only on a solved pond.
+- A hint counts against the game that it's taken from. Casting and Undo don't wipe it out, and
+  Restart does so only on a solved pond. That the Hint button takes it from the game that's being
+  played is only tested.
 - Recording a win keeps the best result under that pond's name, and changes no other name's stars.
   Only lessons and days have names. No two days have the same name, or the same seed.
 
@@ -109,7 +124,8 @@ Unless it says otherwise, each is about a call that ends without a panic.
 - That a browser's saved stars, workshop and sound setting are still read, and that each lesson has
   a name of its own.
 - That there's always a hint, and that following the hints solves a puzzle within par. Off the known
-  solution, a hint looks three spells ahead, so it may ask for an Undo that wasn't strictly needed.
+  solution, a hint looks three spells ahead, so in a challenge of five spells or more it may ask for
+  an Undo that wasn't needed.
 - The forecast's counts of copies that pair up or are lost, and the paths that copies fly.
 - That a link reads back as the game that it came from, and that a damaged one is refused or reads
   as some other legal game.
