@@ -26,3 +26,9 @@ pub fn follow_hints(tab: BrowserTab) {
     tab.click("Cast")
   }
 }
+
+// Unlike `tab.visit`, this doesn't load the page again.
+pub fn choose_pond(tab: BrowserTab, title: Str) {
+  tab.click("Ponds")
+  tab.click(css(".title", text: title))
+}
