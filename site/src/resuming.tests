@@ -1,6 +1,12 @@
 // A pond that's left unfinished opens as it was left.
-import test_tabs { css, open_tab, role, wait }
+import random { Rng }
+import test_tabs { BrowserTab, css, open_blank_tab, open_tab, role, wait }
+import time
+import ./game { Game }
+import ./outing { Outing, Place }
 import ./playing { cast, charms_cast, choose_pond }
+import ./rules/charm { Change, spelling }
+import ./state/keys { key_for }
 
 with test_tabs
 
@@ -47,4 +53,82 @@ test "a game outlasts visits to other ponds, and Undo still reaches its start" {
   tab.click("Undo")
   expect tab.name_of(css("#pond")) == "The pond, with 1 duck at row 3 column 3"
   expect tab.is_disabled("Undo")
+}
+
+type Move = say(Change) | hint | undo | restart | go_back_to_first_spell | win
+
+fn drawn_move(edit rng: Rng, game: Game) -> Move {
+  slot = rng.below(game.series.now().charm.size)
+  syllable = rng.choice(game.series.vocabulary) else panic("there are syllables")
+  say = Move.say(Change { slot, syllable })
+  [say, say, say, say, :hint, :undo, :restart, :go_back_to_first_spell, :win][rng.below(9)]
+}
+
+// Makes the move on the page, and in a game that's never saved or opened again.
+fn make(tab: BrowserTab, edit game: Game, move: Move) {
+  match move {
+    :say(change) => if not game.is_solved() and game.cast(change) {
+      for key in ["{change.slot + 1}", key_for(change.syllable), "f"] { tab.press(key) }
+    }
+    :hint => if game.take_hint() is not none { tab.press("h") }
+    :undo => if game.series.spells() > 0 {
+      game.rewind(game.series.spells() - 1)
+      tab.press("u")
+    }
+    :restart => {
+      game.restart()
+      tab.press("r")
+    }
+    :go_back_to_first_spell => if game.series.spells() > 0 {
+      game.rewind(1)
+      tab.click(css(".spellbook li:nth-child(2) button"))
+    }
+    :win => {
+      make(tab, edit game, :restart)
+      recipe = game.outing.puzzle?.recipe.changes() else panic("there's a puzzle")
+      for change in recipe { make(tab, edit game, :say(change)) }
+    }
+  }
+}
+
+fn expect_shown(tab: BrowserTab, game: Game) {
+  expect charms_cast(tab) == game.series.steps.map(step => spelling(step.charm))
+  if game.is_solved() {
+    expect tab.is_visible(if game.had_hint { "With a hint" } else { "Without a hint" })
+  }
+}
+
+test "whatever is played on each kind of pond, leaving changes nothing unless it's solved" {
+  set_time_limit(4m)
+  var rng = random.new(each(1..=3))
+  day = time.Date.parse("2027-03-01") else panic("that's a date")
+  places: List<Place> = [
+    :lesson(1),
+    :lesson(2),
+    :wild(2),
+    :daily(day),
+    :challenge("5.21.22.345.1117"),
+  ]
+  var games = places.map(place => Game(Outing.to(place) else panic("there's a pond there")))
+  tab = open_blank_tab()
+  tab.set_reduced_motion(true)
+  tab.set_frame_rate(2)
+  for round in 0..4 {
+    for edit game in games {
+      if game.is_solved() { game = Game(game.outing) }
+      if round > 0 and game.outing.place is :lesson(_) | :daily(_) and rng.chance(0.5) {
+        choose_pond(tab, game.outing.title)
+      } else {
+        tab.visit("/{game.outing.place.address()}")
+      }
+
+      expect_shown(tab, game)
+
+      // A hint only shows once the pond is solved, so the last round wins them all.
+      for _ in 0..if round == 3 { 1 } else { rng.between(1, 4) } {
+        make(tab, edit game, if round == 3 { :win } else { drawn_move(edit rng, game) })
+        expect_shown(tab, game)
+      }
+    }
+  }
 }
