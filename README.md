@@ -9,8 +9,8 @@ do. Get a duck onto every lily pad, and none anywhere else, in as few spells as 
 It works with a mouse, a finger or the keys that "How to play" lists.
 
 There are 24 lessons, a pond of the day, numbered wild ponds, and a workshop where a flock that
-you make in up to eight spells can be sent to a friend as a link. Stars and the workshop's pond are
-kept in the browser.
+you make in up to eight spells can be sent to a friend as a link. Stars, unfinished games and the
+workshop's pond are kept in the browser.
 
     stet run --watch    # serves the page on port 8080
     stet test           # runs the tests, many of them in Chromium
@@ -21,14 +21,9 @@ It's written in Stet, whose pages are experimental. It has only been tried in Ch
 
 ## Questions for the owner
 
-- **Should a hint outlast a reload?** Today it doesn't. Take the hints, reload and cast the same
-  spells, and the pond earns three stars "without a hint". The hint could be saved with the stars,
-  but then there'd have to be some way to earn that star later.
 - **Should a link that has lost its last spells be refused?** Today it opens as a shorter puzzle,
   with no warning: `?challenge=5.21.22.345.1117` wants four ducks, and two without its last two
   digits. New links could carry a check, though a link without one would still have to open.
-- **Should a game in progress be saved?** Today only the workshop's is, so a reload or a visit to
-  another pond starts a puzzle over.
 - **Should a screen reader be told of the rocks?** Today it hears where the ducks are and where
   they're wanted, but not the rocks or the pond's size.
 
@@ -46,8 +41,15 @@ Where the brief is silent, this page decides as follows.
   charm that was last said, so the first spell changes a syllable too.
 - A syllable may be said twice. Its two copies cancel like any others.
 - A solved pond earns a star, another for making par, and another for using no hint. Undo is free.
-  A hint counts until the pond is opened again, or is restarted while it's solved. Going back to the
-  start in the spellbook is a restart, but Undo never is, even on a pond that takes one spell.
+  A hint counts until the pond is left or restarted while it's solved. Going back to the start in
+  the spellbook is a restart, but Undo never is, even on a pond that takes one spell.
+- Every pond that has a puzzle keeps its unfinished game: the spells, and whether a hint counts, but
+  not a syllable that's only picked. A pond that was left solved opens at its start, with no hint.
+  A challenge has one game, however its link is written.
+- Tabs on different ponds never save over each other's games. On the same pond each tab plays its
+  own game, and the latest move is the one saved, with that tab's hint or lack of one.
+- A saved game that isn't a legal, unfinished game of its pond is ignored, and so is one that goes
+  on past a win. If the browser won't save a game, play goes on, and nothing is said.
 - Par is the fewest spells possible, except in a friend's challenge, where it's how many they took.
   A challenge has at most eight spells, and offers only the syllables that were said in it.
 - A wild pond, or a pond of the day, takes three or four spells and wants at least one duck.
@@ -144,7 +146,8 @@ Nothing checks what the sounds sound like, or the advice in the apprentice's not
 | rules/ | Casting, games, puzzles, hints, wild ponds and links, with no vars or views |
 | lessons/ | The 24 lessons, each as a map and a series of charms |
 | outing.stet | The ponds that can be visited, and their addresses |
-| game.stet | A visit to one pond: its puzzle, spells, hint and stars |
+| game.stet | A game on one pond: its puzzle, spells, hint and stars |
+| kept.stet | What's kept of an unfinished game, and how its pond opens again |
 | state/ | The game in progress, saving, keys, sound and the animation's clock |
 | paint/ | Everything that's drawn on a canvas |
 | views/, app.stet | The markup, with a style sheet beside each view |

@@ -1,4 +1,4 @@
-// A visit to one pond: its puzzle, the spells cast there so far, and whether a hint was used.
+// A game on one pond: its puzzle, the spells cast there so far, and whether a hint was used.
 import ./outing { Outing }
 import ./rules/advice { Advice, advise }
 import ./rules/charm { Change, changed }
@@ -18,6 +18,17 @@ pub fn Game.new(outing: Outing) -> Game {
   claim result.outing == outing and result.series.spells() == 0 and not result.had_hint
 
   Game { outing, series: outing.start(), had_hint: false }
+}
+
+// The game that these changes make. This is none unless they're legal, and leave it unfinished.
+pub fn Game.resumed(outing: Outing, changes: [Change], had_hint: Bool) -> Game? {
+  puzzle = try outing.puzzle
+  var series = puzzle.start()
+  if not series.cast_all(changes) { return none }
+
+  // Play stops at a win, so a game can't have gone on from one.
+  if series.steps.any(step => step.flock == puzzle.target()) { return none }
+  Game { outing, series, had_hint }
 }
 
 // Only the workshop's pond can be set out by hand.

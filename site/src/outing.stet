@@ -4,7 +4,7 @@ import ./lessons/book { chapter_of, lessons }
 import ./lessons/lesson { usual_cheer }
 import ./rules/arranging { lone_duck }
 import ./rules/challenge { challenge_from }
-import ./rules/code { read_code }
+import ./rules/code { code_of, read_code }
 import ./rules/puzzle { Puzzle }
 import ./rules/series { Series }
 import ./rules/wild { wild_puzzle }
@@ -27,6 +27,19 @@ pub type Outing {
   claim (@puzzle is none) == (@place == :workshop)
 
 pub fn Outing.start(self) -> Series { @puzzle?.start() else lone_duck(11, 3) }
+
+// The name that this pond's unfinished game is saved under. saving.tests pins these.
+pub fn Outing.game_name(self) -> Text? {
+  match @place {
+    :lesson(number) => "lesson/{number}"
+    :daily(date) => "day/{date}"
+    :wild(number) => "wild/{number}"
+
+    // A challenge has one game, however its link is written.
+    :challenge(_) => "challenge/{code_of((try @puzzle).recipe)}"
+    :workshop => none
+  }
+}
 
 // This is none if there's no such place, as when an address has been mistyped.
 pub fn Outing.to(place: Place) -> Outing? {

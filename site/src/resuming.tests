@@ -132,3 +132,42 @@ test "whatever is played on each kind of pond, leaving changes nothing unless it
     }
   }
 }
+
+test "tabs on different ponds each keep their game" {
+  (one, other) = (open_tab("/?lesson=2"), open_tab("/?lesson=13"))
+  cast(one, 1, :noo)
+  cast(other, 2, :noo)
+  one.reload()
+  other.reload()
+  expect charms_cast(one) == ["wad-quack", "noo-quack"]
+  expect charms_cast(other) == ["wad-quack-eek", "wad-noo-eek"]
+}
+
+test "tabs on the same pond play their own games, and the latest move is the one saved" {
+  (one, other) = (open_tab("/?lesson=2"), open_tab("/?lesson=2"))
+  cast(one, 1, :noo)
+  cast(other, 2, :sop)
+  expect charms_cast(one) == ["wad-quack", "noo-quack"]
+  expect charms_cast(open_tab("/?lesson=2")) == ["wad-quack", "wad-sop"]
+
+  cast(one, 1, :sop)
+  expect charms_cast(other) == ["wad-quack", "wad-sop"]
+  other.reload()
+  expect charms_cast(other) == ["wad-quack", "noo-quack", "sop-quack"]
+}
+
+test "play goes on when the browser won't save, and the next save catches up" {
+  tab = open_tab("/?lesson=2")
+  tab.set_storage_full(true)
+  tab.click("Hint")
+  tab.click("Cast")
+  cast(tab, 1, :sop)
+  expect charms_cast(tab) == ["wad-quack", "noo-quack", "sop-quack"]
+  expect tab.stored_keys(:local).is_empty()
+
+  tab.set_storage_full(false)
+  tab.click("Undo")
+  tab.reload()
+  cast(tab, 1, :eek)
+  expect tab.is_visible(role(:img, "2 stars from lessons"))
+}

@@ -1,4 +1,5 @@
 // Syllables, the charms that are made of them, and how one charm may follow another.
+import json { Json }
 import ./squares { Nudge }
 
 // Each syllable stands for an offset on the pond. They're listed as they lie around a duck.
@@ -13,6 +14,8 @@ pub table Syllable | dx: Nudge | dy: Nudge | heading: Str {
   sop              | 0         | 1         | "down"
   dab              | 1         | 1         | "down and right"
 }
+
+pub Syllable is Json
 
 // A screen reader says the heading, so it has to be the way that the copy really goes.
 claim every syllable: Syllable { syllable.heading == in_words(syllable.dx, syllable.dy) }
@@ -35,6 +38,7 @@ pub type Charm = List<Syllable> where shortest_charm <= it.size <= longest_charm
 
 // Says `syllable` in place of the one at `slot`, which counts from 0.
 pub data Change { slot: Int, syllable: Syllable }
+pub Change is Json
 
 pub spec fn differ_by_one_syllable(a: [Syllable], b: [Syllable]) -> Bool {
   a.size == b.size and any slot in 0..a.size {

@@ -7,6 +7,7 @@ import ../rules/outcome { Outcome }
 import ../rules/series { Series }
 import ./motion
 import ./progress
+import ./shelf
 import ./sound
 
 var game = Game(first_outing())
@@ -46,7 +47,7 @@ fn charm_with(syllable: Syllable?) -> Charm? {
 }
 
 pub fn begin(next: Outing) {
-  @game = Game(next)
+  @game = shelf.game_at(next)
   keep_as_handiwork()
   start_afresh()
 }
@@ -90,6 +91,7 @@ pub fn cast() {
   before = @series.now().flock
   if not @game.cast(Change { slot: @slot, syllable }) { panic("only a legal change can be picked") }
 
+  shelf.keep(@game)
   keep_as_handiwork()
   forget_change()
   outcome = Outcome(@series.pond, before, @series.now().charm)
@@ -104,6 +106,7 @@ pub fn cast() {
 pub fn rewind(spells: Int) {
   if not (0 <= spells < @series.spells()) { return }
   @game.rewind(spells)
+  shelf.keep(@game)
   interrupt()
   forget_change()
 }
@@ -113,6 +116,7 @@ pub fn undo() { rewind(@series.spells() - 1) }
 pub fn restart() {
   if @series.spells() == 0 { return }
   @game.restart()
+  shelf.keep(@game)
   interrupt()
   forget_change()
 }
@@ -120,6 +124,7 @@ pub fn restart() {
 // If the hint is a change, it's picked, and the player only has to cast it.
 pub fn ask_for_hint() {
   given = @game.take_hint() else return
+  shelf.keep(@game)
   if given is :make(change) {
     choose_slot(change.slot)
     pick(change.syllable)

@@ -1,0 +1,22 @@
+// The unfinished games, which are kept in the browser. Each pond has a key of its own, so tabs on
+// different ponds can't save over each other, and a damaged game takes no others with it.
+import json
+import ../game { Game }
+import ../kept { Kept, opening_game }
+import ../outing { Outing }
+
+const key_prefix = "too-many-ducks.game/"
+
+pub fn game_at(outing: Outing) -> Game {
+  opening_game(outing, if key_for(outing) is some(key) { read(key) } else { none })
+}
+
+// This is called after each move. If the browser won't save, play goes on without it.
+pub fn keep(game: Game) {
+  key = key_for(game.outing) else return
+  _ = Storage.set(:local, key, Kept.of(game).map(kept => json.encode(kept)))
+}
+
+fn key_for(outing: Outing) -> Text? { "{key_prefix}{try outing.game_name()}" }
+
+fn read(key: Str) -> Kept? { json.try_decode<Kept>(try Storage.get(:local, key)) }
