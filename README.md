@@ -46,6 +46,8 @@ Where the brief is silent, this page decides as follows.
 - Every pond that has a puzzle keeps its unfinished game: the spells, and whether a hint counts, but
   not a syllable that's only picked. A pond that was left solved opens at its start, with no hint.
   A challenge has one game, however its link is written.
+- The 50 unfinished games that were played most recently are kept. A cast, Undo, Restart or hint is
+  playing, and opening a pond isn't. A game that was taken back to its start is still one of the 50.
 - Tabs on different ponds never save over each other's games. On the same pond each tab plays its
   own game, and the latest move is the one saved, with that tab's hint or lack of one.
 - A saved game that isn't a legal, unfinished game of its pond is ignored, and so is one that goes
@@ -147,7 +149,7 @@ Nothing checks what the sounds sound like, or the advice in the apprentice's not
 | lessons/ | The 24 lessons, each as a map and a series of charms |
 | outing.stet | The ponds that can be visited, and their addresses |
 | game.stet | A game on one pond: its puzzle, spells, hint and stars |
-| kept.stet | What's kept of an unfinished game, and how its pond opens again |
+| kept.stet | What's kept of an unfinished game, how its pond opens again, and which games are dropped |
 | state/ | The game in progress, saving, keys, sound and the animation's clock |
 | paint/ | Everything that's drawn on a canvas |
 | views/, app.stet | The markup, with a style sheet beside each view |

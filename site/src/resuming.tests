@@ -64,12 +64,14 @@ fn drawn_move(edit rng: Rng, game: Game) -> Move {
   [say, say, say, say, :hint, :undo, :restart, :go_back_to_first_spell, :win][rng.below(9)]
 }
 
+fn cast_by_keys(tab: BrowserTab, change: Change) {
+  for key in ["{change.slot + 1}", key_for(change.syllable), "f"] { tab.press(key) }
+}
+
 // Makes the move on the page, and in a game that's never saved or opened again.
 fn make(tab: BrowserTab, edit game: Game, move: Move) {
   match move {
-    :say(change) => if not game.is_solved() and game.cast(change) {
-      for key in ["{change.slot + 1}", key_for(change.syllable), "f"] { tab.press(key) }
-    }
+    :say(change) => if not game.is_solved() and game.cast(change) { cast_by_keys(tab, change) }
     :hint => if game.take_hint() is not none { tab.press("h") }
     :undo => if game.series.spells() > 0 {
       game.rewind(game.series.spells() - 1)
@@ -170,4 +172,63 @@ test "play goes on when the browser won't save, and the next save catches up" {
   tab.reload()
   cast(tab, 1, :eek)
   expect tab.is_visible(role(:img, "2 stars from lessons"))
+}
+
+test "the game that was played longest ago makes way for the 51st" {
+  set_time_limit(4m)
+  tab = open_blank_tab()
+  tab.set_frame_rate(2)
+  for number in 1..=51 {
+    tab.visit("/?wild={number}")
+    recipe = Outing.to(:wild(number))?.puzzle?.recipe else panic("there's a puzzle")
+    cast_by_keys(tab, recipe.changes()[0])
+  }
+
+  tab.visit("/?wild=1")
+  expect charms_cast(tab).size == 1
+  tab.visit("/?wild=2")
+  expect charms_cast(tab).size == 2
+}
+
+// Lesson 2 is the oldest of 50 games, and has a hint and two spells. The rest are wild ponds.
+fn open_with_fifty_games(address: Str) -> BrowserTab {
+  tab = open_tab("/?lesson=2")
+  tab.click("Hint")
+  tab.click("Cast")
+  cast(tab, 1, :sop)
+  for number in 1..=49 {
+    game = `{"changes":[],"had_hint":true,"turn":` + "{100 + number}}"
+    tab.store(:local, "too-many-ducks.game/wild/{number}", game)
+  }
+
+  tab.visit(address)
+  tab
+}
+
+fn is_kept(tab: BrowserTab, name: Str) -> Bool {
+  tab.stored(:local, "too-many-ducks.game/{name}") is not none
+}
+
+test "a cast, Undo, Restart or another hint is playing, and opening a pond or picking isn't" {
+  set_time_limit(2m)
+  tab = open_with_fifty_games("/?lesson=2")
+  keys = each("af", "u", "r", "h", "a")
+  for key in keys.chars { tab.press("{key}") }
+  choose_pond(tab, "Mind the Rock")
+  cast(tab, 2, :noo)
+  was_played = keys != "a"
+  expect is_kept(tab, "lesson/2") == was_played and is_kept(tab, "wild/1") != was_played
+  expect tab.stored_keys(:local).size == 50
+}
+
+test "no game makes way for a solved pond, the workshop, or a game that couldn't be saved" {
+  tab = open_with_fifty_games("/?lesson=1")
+  cast(tab, 1, :wad)
+  choose_pond(tab, "The Workshop")
+  cast(tab, 1, :sop)
+  choose_pond(tab, "Mind the Rock")
+  tab.set_storage_full(true)
+  cast(tab, 2, :noo)
+  expect tab.stored_keys(:local).count(key => key.starts_with("too-many-ducks.game/")) == 50
+  expect is_kept(tab, "lesson/2")
 }

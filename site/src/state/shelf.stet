@@ -2,7 +2,7 @@
 // different ponds can't save over each other, and a damaged game takes no others with it.
 import json
 import ../game { Game }
-import ../kept { Kept, opening_game }
+import ../kept { Kept, next_turn, opening_game }
 import ../outing { Outing }
 
 const key_prefix = "too-many-ducks.game/"
@@ -14,9 +14,27 @@ pub fn game_at(outing: Outing) -> Game {
 // This is called after each move. If the browser won't save, play goes on without it.
 pub fn keep(game: Game) {
   key = key_for(game.outing) else return
-  _ = Storage.set(:local, key, Kept.of(game).map(kept => json.encode(kept)))
+  kept = Kept.of(game, next_turn(read_all().values()))
+  if Storage.set(:local, key, kept.map(it => json.encode(it))) { drop_the_oldest() }
+}
+
+fn drop_the_oldest() {
+  shelved = read_all()
+  games = shelved.values()
+  for key, kept in shelved {
+    if kept.is_crowded_out(games) { _ = Storage.set(:local, key, none) }
+  }
 }
 
 fn key_for(outing: Outing) -> Text? { "{key_prefix}{try outing.game_name()}" }
 
 fn read(key: Str) -> Kept? { json.try_decode<Kept>(try Storage.get(:local, key)) }
+
+fn read_all() -> Map<Text, Kept> {
+  var shelved = Map<Text, Kept>()
+  for key in Storage.keys(:local) {
+    if key.starts_with(key_prefix) and read(key) is some(kept) { shelved[key] = kept }
+  }
+
+  shelved
+}
