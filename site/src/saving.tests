@@ -51,6 +51,58 @@ test "a workshop that was saved opens as it was left" {
   expect pond_drawing(tab, 5) == "..... ..#.. D...D .D.D. ....."
 }
 
+test "a game that was saved opens as it was left, on each kind of pond" {
+  (name, address, syllable, charm) = each(
+    ("lesson/13", "/?lesson=13", "noo", "wad-noo-eek"),
+    ("day/2028-02-29", "/?day=2028-02-29", "eek", "sop-eek-quack-wad"),
+    ("wild/1", "/?wild=1", "noo", "quack-noo-wad-noo"),
+    ("challenge/b..55.351.0718", "/?challenge=0B..55.351.0718", "noo", "wad-noo-noo"),
+  )
+
+  game = `{"changes":[{"slot":1,"syllable":"?"}],"had_hint":false,"turn":7}`.replace("?", syllable)
+  expect charms_cast(open_with("too-many-ducks.game/{name}", game, address))[1..] == [charm]
+}
+
+const lesson_2_key = "too-many-ducks.game/lesson/2"
+
+fn hinted_game(changes: [(Int, Text)]) -> Text {
+  written = changes.map(((slot, syllable)) => "\{\"slot\":{slot},\"syllable\":\"{syllable}\"}")
+  `{"changes":[?],"had_hint":true,"turn":7}`.replace("?", written.join(","))
+}
+
+test "a hint that was saved still counts" {
+  tab = open_with(lesson_2_key, hinted_game([(0, "noo")]), "/?lesson=2")
+  cast(tab, 1, :eek)
+  expect tab.is_visible(role(:img, "2 stars from lessons"))
+}
+
+test "a saved game that's damaged, illegal or finished is ignored, and so is its hint" {
+  set_time_limit(2m)
+  game = each(
+    "\{\"changes\":[",
+    hinted_game([(0, "moo")]),
+    hinted_game([(0, "noo"), (0, "fizz")]),
+    hinted_game([(0, "noo"), (0, "noo")]),
+    hinted_game([(-1, "noo")]),
+    hinted_game([(0, "noo"), (0, "eek")]),
+    hinted_game([(0, "noo"), (0, "eek"), (0, "sop")]),
+  )
+
+  tab = open_with(lesson_2_key, game, "/?lesson=2")
+  expect charms_cast(tab) == ["wad-quack"] and tab.is_visible(role(:img, "0 stars from lessons"))
+  cast(tab, 1, :noo)
+  cast(tab, 1, :eek)
+  expect tab.is_visible(role(:img, "3 stars from lessons"))
+}
+
+test "another pond's damaged game doesn't stop this one from being kept" {
+  other = each("nonsense", `{"changes":[],"had_hint":true,"turn":9223372036854775807}`)
+  tab = open_with("too-many-ducks.game/wild/1", other, "/?lesson=2")
+  cast(tab, 1, :noo)
+  tab.reload()
+  expect charms_cast(tab) == ["wad-quack", "noo-quack"]
+}
+
 test "sound that was turned off is still off" {
   expect open_with("too-many-ducks.sound", "false", "/").attribute("Sound", "aria-pressed")
     == "false"
