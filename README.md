@@ -67,8 +67,8 @@ Where the brief is silent, this page decides as follows.
 
 ## What's proved
 
-These hold for every pond, flock and charm. The claims are in site/src/rules, game.stet and
-outing.stet, with one in app.stet. They're about values, and say nothing of what a view draws.
+These hold for every pond, flock and charm. The claims are in site/src/rules, game.stet, kept.stet
+and outing.stet, with one in app.stet. They're about values, and say nothing of what a view draws.
 Unless it says otherwise, each is about a call that ends without a panic.
 
 **Casting**
@@ -106,6 +106,16 @@ Unless it says otherwise, each is about a call that ends without a panic.
 - Recording a win keeps the best result under that pond's name, and changes no other name's stars.
   Only lessons and days have names. No two days have the same name, or the same seed.
 
+**Kept games**
+
+- Whatever was kept, a pond opens with a legal game of its own puzzle that isn't solved.
+- What's kept of an unfinished game opens as that same game, with every spell and its hint. Nothing
+  is kept of a solved one, and a pond with nothing kept opens at its start with no hint. Saving it
+  after each move, and reading it back from the browser, is only tested.
+- Two ponds never save their games under one name. For two challenges that's only tested.
+- The game with the latest turn is never dropped, and none is while there are 50 or fewer. Which
+  ones go after that is only tested.
+
 **The workshop and links**
 
 - Placing a duck or a rock changes that square alone, and a new length of charm moves neither.
@@ -125,8 +135,8 @@ Unless it says otherwise, each is about a call that ends without a panic.
 - That an address keeps its puzzle. The tests pin wild ponds 1 to 300, every day of 2027 and a few
   later ones, and two of them on the page too. No two days of 2027 have the same pond.
 - That making a wild pond comes to an end. All 999,999 were made once, outside the tests.
-- That a browser's saved stars, workshop and sound setting are still read, and that each lesson has
-  a name of its own.
+- That a browser's saved stars, games, workshop and sound setting are still read, and that each
+  lesson has a name of its own.
 - That there's always a hint, and that following the hints solves a puzzle within par. Off the known
   solution, a hint looks three spells ahead, so in a challenge of five spells or more it may ask for
   an Undo that wasn't needed.
@@ -134,7 +144,8 @@ Unless it says otherwise, each is about a call that ends without a panic.
 - That a link reads back as the game that it came from, and that a damaged one is refused or reads
   as some other legal game.
 - That resizing the workshop's pond keeps what still fits, and that "Put it back" restores the rest.
-- That two tabs keep each other's stars, and each other's moves in the workshop.
+- That two tabs keep each other's stars and games, and each other's moves in the workshop.
+- That play goes on when the browser won't save a game.
 - All of the page itself: that its buttons, keys and touches make the right moves, that it draws the
   game and its forecast, saves each win, and fits a phone. The tests read the pond and the poster
   back from their pixels, and play every lesson through.

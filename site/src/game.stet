@@ -3,7 +3,7 @@ import ./outing { Outing }
 import ./rules/advice { Advice, advise }
 import ./rules/charm { Change, changed }
 import ./rules/score { Progress, Stars, stars_for }
-import ./rules/series { Series }
+import ./rules/series { Series, changes_are_legal, same_changes_give_same_steps }
 
 // Only this file can write the fields, so the page can't get around the claim.
 pub type Game {
@@ -22,9 +22,30 @@ pub fn Game.new(outing: Outing) -> Game {
 
 // The game that these changes make. This is none unless they're legal, and leave it unfinished.
 pub fn Game.resumed(outing: Outing, changes: [Change], had_hint: Bool) -> Game? {
+  claim never panics
+  claim if result is some(game) {
+    game.outing == outing and game.had_hint == had_hint and game.is_unfinished()
+  }
+
+  // Any unfinished game comes back whole from its changes.
+  claim every left: Game {
+    if left.outing == outing and left.is_unfinished() and left.series.changes() == changes {
+      result?.series == left.series
+    }
+  }
+
   puzzle = try outing.puzzle
   var series = puzzle.start()
-  if not series.cast_all(changes) { return none }
+  is_legal = series.cast_all(changes)
+  prove every left: Series {
+    if puzzle.is_attempted_by(left) and left.changes() == changes { is_legal and series == left }
+  } by {
+    changes_are_legal(left, left.vocabulary, 0)
+    prove is_legal
+    same_changes_give_same_steps(series, left, left.spells())
+  }
+
+  if not is_legal { return none }
 
   // Play stops at a win, so a game can't have gone on from one.
   if series.steps.any(step => step.flock == puzzle.target()) { return none }
@@ -43,6 +64,11 @@ pub fn Game.is_solved(self) -> Bool {
   claim result == (@outing.puzzle is some(puzzle) and @series.now().flock == puzzle.target())
 
   @outing.puzzle?.is_solved_by(@series) else false
+}
+
+// The pond has a puzzle, and no spell so far has solved it.
+pub spec fn Game.is_unfinished(self) -> Bool {
+  @outing.puzzle is some(puzzle) and every step in @series.steps { step.flock != puzzle.target() }
 }
 
 // Returns false if that isn't a legal change.

@@ -14,25 +14,45 @@ pub data Kept {
   // A game that was played later has a higher turn. It isn't a time, since clocks get set back.
   turn: Int,
 }
+
 pub Kept is Json { is_saved = true }
 
 // This is none once the game is solved, so that its pond opens afresh.
 pub fn Kept.of(game: Game, turn: Int) -> Kept? {
+  claim (result is none) == game.is_solved()
+
   if game.is_solved() { return none }
   Kept { changes: game.series.changes(), had_hint: game.had_hint, turn }
 }
 
 // The pond opens at its start, unless what's kept is a legal, unfinished game of its own.
 pub fn opening_game(outing: Outing, kept: Kept?) -> Game {
+  claim result.outing == outing and not result.is_solved()
+  claim result.is_unfinished() or result == Game(outing)
+  claim if kept is none { result.series.spells() == 0 and not result.had_hint }
+
+  // Leaving an unfinished game costs no spell, and doesn't wipe out its hint.
+  claim every left: Game, turn: Int {
+    if left.outing == outing and left.is_unfinished() and kept == Kept.of(left, turn) {
+      result == left
+    }
+  }
+
   left = kept else return Game(outing)
   Game.resumed(outing, left.changes, left.had_hint) else Game(outing)
 }
 
 // Only a forged turn could be too high to add to, and that mustn't stop play.
 pub fn next_turn(games: [Kept]) -> Int {
+  claim every kept in games { kept.turn < result or result == Int.max_value() }
+
   (games.map(kept => kept.turn).max() else 0).saturating_add(1)
 }
 
 pub fn Kept.is_crowded_out(self, games: [Kept]) -> Bool {
+  // The latest game is never dropped, and nor is any while there's room for them all.
+  claim if every other in games { other.turn <= @turn } { not result }
+  claim if games.has(self) and games.size <= 50 { not result }
+
   games.count(other => other.turn > @turn) >= most_kept
 }

@@ -150,3 +150,10 @@ pub proof fn each_day_is_its_own(day: time.Date, other: time.Date) {
   claim seed_for(day) != seed_for(other)
   claim Place.daily(day).record_name() != Place.daily(other).record_name()
 }
+
+// Two ponds never share a saved game, unless they're both challenges.
+pub proof fn each_game_has_its_own_name(one: Outing, other: Outing) {
+  require one.place != other.place
+  require one.place is not :challenge(_) or other.place is not :challenge(_)
+  claim one.game_name() != other.game_name()
+}

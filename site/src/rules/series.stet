@@ -146,13 +146,10 @@ pub proof fn same_changes_give_same_steps(a: Series, b: Series, spells: Int) {
   if spells > 0 { same_changes_give_same_steps(a, b, spells - 1) }
 }
 
-// A series can be cast again with any vocabulary that has all the syllables that were said in it.
+// A series can be cast again with any vocabulary that has the syllables of its changes.
 pub proof fn changes_are_legal(series: Series, vocabulary: [Syllable], at: Int) {
   require 0 <= at <= series.spells()
-  require every step in series.steps {
-    every syllable in step.charm { vocabulary.has(syllable) }
-  }
-
+  require every change in series.changes() { vocabulary.has(change.syllable) }
   decreases series.spells() - at
   claim are_legal(vocabulary, series.steps[at].charm, series.changes()[at..])
 
