@@ -4,7 +4,8 @@ import ./lessons/book { chapter_of, lessons }
 import ./lessons/lesson { usual_cheer }
 import ./rules/arranging { lone_duck }
 import ./rules/challenge { challenge_from }
-import ./rules/code { code_of, read_code }
+import ./rules/code { code_of }
+import ./rules/link { read_link }
 import ./rules/puzzle { Puzzle }
 import ./rules/series { Series }
 import ./rules/wild { wild_puzzle }
@@ -99,7 +100,7 @@ fn challenge_outing(code: Str) -> Outing? {
     heading: "Sent by a friend",
     title: "A Challenge",
     note: "Somebody has been casting charms in my pond! Can we work out what they said? There may even be a shorter way.",
-    puzzle: try challenge_from(try read_code(code)),
+    puzzle: try challenge_from(try read_link(code)),
   }
 }
 

@@ -5,7 +5,7 @@ import widgets/toasts
 import ../outing { Place }
 import ../rules/arranging { Length, Piece, lone_duck, with_length, with_side }
 import ../rules/challenge { challenge_from, longest_challenge }
-import ../rules/code { code_of }
+import ../rules/link { link_for }
 import ../rules/pond { Side }
 import ../state/play
 import ../state/workshop
@@ -70,7 +70,7 @@ view Options(label: Str, children: view()) {
 }
 
 view Sharing() {
-  live address = Place.challenge(code_of(play.series)).address()
+  live address = Place.challenge(link_for(play.series)).address()
 
   <h3>"Challenge a friend"</h3>
   if challenge_from(play.series) is not none {

@@ -1,0 +1,32 @@
+import ./charm { Change, Charm, Syllable }
+import ./pond { Pond, Side }
+import ./squares { Squares }
+
+type Place = Int where 0 <= it < 15
+type Slot = Int where 0 <= it < 5
+
+test "any link reads back whole, and is refused if it's cut anywhere or has a wrong character" (
+  side: Side,
+  rocks: List<(Place, Place)>,
+  places: List<(Place, Place)>,
+  charm: Charm,
+  tries: List<(Slot, Syllable)>,
+  spot: u16,
+  odd_one: Char,
+) {
+  var pond = Pond(side), ducks = Squares()
+  for (x, y) in rocks { pond.toggle_rock(x % side, y % side) }
+  for (x, y) in places { ducks.toggle(x % side, y % side) }
+  var series = Series(pond, Syllable.all, charm, ducks)
+  for (slot, syllable) in tries { _ = series.cast(Change { slot, syllable }) }
+
+  link = link_for(series)
+  expect read_link(link) == series
+  for size in 0..link.size { expect read_link(link[..size]) is none }
+
+  at = Int(spot) % link.size
+  for wrong in "0123456789abcdefABCDEF.-{odd_one}".chars {
+    got = "{link[..at]}{wrong}{link[at + 1..]}"
+    expect got == link or read_link(got) is none
+  }
+}
