@@ -21,9 +21,6 @@ It's written in Stet, whose pages are experimental. It has only been tried in Ch
 
 ## Questions for the owner
 
-- **Should a link that has lost its last spells be refused?** Today it opens as a shorter puzzle,
-  with no warning: `?challenge=5.21.22.345.1117` wants four ducks, and two without its last two
-  digits. New links could carry a check, though a link without one would still have to open.
 - **Should a screen reader be told of the rocks?** Today it hears where the ducks are and where
   they're wanted, but not the rocks or the pond's size.
 
@@ -54,6 +51,9 @@ Where the brief is silent, this page decides as follows.
   on past a win. If the browser won't save a game, play goes on, and nothing is said.
 - Par is the fewest spells possible, except in a friend's challenge, where it's how many they took.
   A challenge has at most eight spells, and offers only the syllables that were said in it.
+- A challenge's link begins with a check, as in `?challenge=14-749-b..55.351.0718`. If its code is
+  cut short, or has one wrong character, it's refused. Links that were sent before that, such as
+  `?challenge=b..55.351.0718`, still open. They have no check, so a cut one may open another puzzle.
 - A wild pond, or a pond of the day, takes three or four spells and wants at least one duck.
 - A wild number or a date always gives the same puzzle, since people share those addresses.
 - Each day has its own seed and its own stars. Two seeds can happen to give the same pond: from 2027
@@ -121,6 +121,10 @@ Unless it says otherwise, each is about a call that ends without a panic.
 - Placing a duck or a rock changes that square alone, and a new length of charm moves neither.
 - A game becomes a challenge exactly when it has at most eight spells and ends with a new flock that
   isn't empty. The challenge has that game's pond and steps, and just the syllables that were said.
+- A new link's code is refused if it has lost any number of characters from its end, or has any one
+  character changed. That a whole one opens, and that the page writes and reads its links this way,
+  is only tested.
+- Any code that reads as a game without a check is still that game as a link.
 - Reading a link's code and making a challenge of it never panic, whatever the code holds.
 
 ## What's checked as the page runs
@@ -141,8 +145,8 @@ Unless it says otherwise, each is about a call that ends without a panic.
   solution, a hint looks three spells ahead, so in a challenge of five spells or more it may ask for
   an Undo that wasn't needed.
 - The forecast's counts of copies that pair up or are lost, and the paths that copies fly.
-- That a link reads back as the game that it came from, and that a damaged one is refused or reads
-  as some other legal game.
+- That a link reads back as the game that it came from, and that a damaged one with no check is
+  refused or reads as some other legal game.
 - That resizing the workshop's pond keeps what still fits, and that "Put it back" restores the rest.
 - That two tabs keep each other's stars and games, and each other's moves in the workshop.
 - That play goes on when the browser won't save a game.

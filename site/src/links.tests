@@ -1,6 +1,6 @@
 // A challenge's link gives the sender's puzzle, or is refused.
 import test_tabs { BrowserTab, css, open_tab }
-import ./playing { cast }
+import ./playing { cast, charms_cast }
 
 with test_tabs
 
@@ -38,6 +38,30 @@ test "a copied link opens its puzzle, and every shorter beginning of its code is
   expect tab.address() == "/?challenge={code}"
   expect poster_for(tab, code) == ["7 ducks in 2 spells"]
   for size in 0..code.size { expect is_refused(tab, code[..size]) }
+}
+
+test "a copied link is refused if any one character becomes one that means something in a URL" {
+  set_time_limit(2m)
+  tab = workshop_with_seven_ducks()
+  code = copy_code(tab)
+  for at in 0..code.size {
+    // A percent sign can make one character of three, so it's tried everywhere.
+    for wrong in ["%", ["#", "&", "+", " ", "é"][at % 5]] {
+      expect is_refused(tab, "{code[..at]}{wrong}{code[at + 1..]}")
+    }
+  }
+}
+
+test "a challenge's new link and its old one have the same game" {
+  tab = workshop_with_seven_ducks()
+  tab.click("Try it yourself")
+  cast(tab, 1, :sop)
+  tab.visit("/?challenge=b..55.351.0718")
+  expect charms_cast(tab) == ["wad-eek-noo", "sop-eek-noo"]
+
+  // This one has the same start and the same first spell, but it's another puzzle.
+  tab.visit("/?challenge=b..55.351.0714")
+  expect tab.is_visible("A Challenge") and charms_cast(tab) == ["wad-eek-noo"]
 }
 
 test "links that were sent without a check open as they always have" {

@@ -2,6 +2,13 @@ import ./charm { Change, Charm, Syllable }
 import ./pond { Pond, Side }
 import ./squares { Squares }
 
+// Links like this have been sent, so it mustn't be changed to suit the code.
+test "a link is written and read as it's documented" {
+  series = read_code("b..55.351.0718") else panic("that's a code")
+  expect link_for(series) == "14-749-b..55.351.0718"
+  expect read_link("14-749-b..55.351.0718") == series
+}
+
 type Place = Int where 0 <= it < 15
 type Slot = Int where 0 <= it < 5
 
