@@ -41,7 +41,6 @@ pub fn Game.resumed(outing: Outing, changes: [Change], had_hint: Bool) -> Game? 
     if puzzle.is_attempted_by(left) and left.changes() == changes { is_legal and series == left }
   } by {
     changes_are_legal(left, left.vocabulary, 0)
-    prove is_legal
     same_changes_give_same_steps(series, left, left.spells())
   }
 

@@ -21,11 +21,7 @@ pub fn code_of(series: Series) -> Text {
     digits(series.changes().flat_map(change => [change.slot, Int(change.syllable)])),
   ]
 
-  prove not fields[0].has('-')
-  prove not fields[1].has('-')
-  prove not fields[2].has('-')
-  prove not fields[3].has('-')
-  prove not fields[4].has('-')
+  prove every i in 0..5 { not fields[i].has('-') } by { cases i }
   fields.join(".")
 }
 
