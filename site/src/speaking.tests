@@ -1,5 +1,7 @@
 // What a screen reader is told of the pond itself.
+import random
 import test_tabs { BrowserTab, css, open_tab }
+import ./looking { poster_drawing }
 import ./playing { cast, choose_pond }
 
 with test_tabs
@@ -36,4 +38,24 @@ test "the rocks aren't announced again after a cast, and take no room on the scr
   expect not tab.name_of(css("#pond")).contains("rock")
   box = tab.bounding_box(css(unseen))
   expect box.width <= 1.0 and box.height <= 1.0
+}
+
+test "on each kind of pond, the rocks that are spoken are the ones that are drawn" {
+  set_time_limit(2m)
+  var rng = random.new(1)
+  tab = open_tab("/")
+  var ponds: List<(Text, Int)> = [("day=2027-01-09", 9), ("challenge=4.03302100.22.345.11", 4)]
+  for _ in 0..4 { ponds.push(("wild={rng.between(1, 999_999)}", 9)) }
+  for (address, side) in ponds {
+    tab.visit("/?{address}")
+    var rocks = List<Text>()
+    for y, row in poster_drawing(tab, side).split(' ').list() {
+      for x, mark in row.bytes {
+        if mark == '#' { rocks.push("row {y + 1} column {x + 1}") }
+      }
+    }
+
+    places = if rocks.is_empty() { "no rocks" } else { "{rocks.size} rocks at {rocks.join(", ")}" }
+    expect spoken(tab) == ["{side} by {side}, with {places}"]
+  }
 }
