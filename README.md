@@ -19,11 +19,6 @@ workshop's pond are kept in the browser.
 
 It's written in Stet, whose pages are experimental. It has only been tried in Chromium.
 
-## Questions for the owner
-
-- **Should a screen reader be told of the rocks?** Today it hears where the ducks are and where
-  they're wanted, but not the rocks or the pond's size.
-
 ## The rules
 
 1. After a cast, a square holds a duck exactly when an odd number of copies land there.
@@ -60,6 +55,8 @@ Where the brief is silent, this page decides as follows.
   to 2036, 11 days repeat an earlier one.
 - Stars that are in a browser stay good. They're saved under a lesson's title or a day's date, so a
   lesson can't be renamed without moving its stars. Wild ponds and challenges save none.
+- On every pond, a screen reader finds the size and each rock just after the pond's picture, in
+  reading order: "5 by 5, with 1 rock at row 2 column 3". A cast doesn't announce that again.
 - A browser has one workshop. Every tab that has it open shows the latest move, whichever made it.
 - "Put it back" returns the workshop to how it stood after the last piece was placed or spell was
   cast, so a resize, the eraser or Restart can be taken back. That lasts until the workshop is left
@@ -151,10 +148,11 @@ Unless it says otherwise, each is about a call that ends without a panic.
 - That two tabs keep each other's stars and games, and each other's moves in the workshop.
 - That play goes on when the browser won't save a game.
 - All of the page itself: that its buttons, keys and touches make the right moves, that it draws the
-  game and its forecast, saves each win, and fits a phone. The tests read the pond and the poster
-  back from their pixels, and play every lesson through.
+  game and its forecast, speaks the rocks, saves each win, and fits a phone. The tests read the pond
+  and the poster back from their pixels, and play every lesson through.
 
-Nothing checks what the sounds sound like, or the advice in the apprentice's notes.
+Nothing checks what the sounds sound like, or the advice in the apprentice's notes. The tests read
+the words that a screen reader is given, but the page hasn't been tried with one.
 
 ## The code
 
