@@ -60,7 +60,7 @@ Where the brief is silent, this page decides as follows.
 - A browser has one workshop. Every tab that has it open shows the latest move, whichever made it.
 - "Put it back" returns the workshop to how it stood after the last piece was placed or spell was
   cast, so a resize, the eraser or Restart can be taken back. That lasts until the workshop is left
-  or reloaded, or another tab changes it.
+  or reloaded, or another tab changes it. It only ever returns the workshop's own work.
 
 ## What's proved
 
@@ -144,7 +144,8 @@ Unless it says otherwise, each is about a call that ends without a panic.
 - The forecast's counts of copies that pair up or are lost, and the paths that copies fly.
 - That a link reads back as the game that it came from, and that a damaged one with no check is
   refused or reads as some other legal game.
-- That resizing the workshop's pond keeps what still fits, and that "Put it back" restores the rest.
+- That resizing the workshop's pond keeps what still fits, and that "Put it back" restores the rest,
+  and never brings in another pond's game.
 - That two tabs keep each other's stars and games, and each other's moves in the workshop.
 - That play goes on when the browser won't save a game.
 - All of the page itself: that its buttons, keys and touches make the right moves, that it draws the

@@ -1,7 +1,7 @@
 // Whatever someone does in the workshop, what they've made there isn't lost.
 import random { Rng }
-import test_tabs { BrowserTab, css, open_tab }
-import ./playing { charms_cast }
+import test_tabs { BrowserTab, css, open_blank_tab, open_tab }
+import ./playing { charms_cast, choose_pond }
 import ./rules/arranging { Piece }
 import ./rules/charm { Syllable }
 import ./state/keys { key_for }
@@ -103,4 +103,25 @@ test "putting a pond back can't erase what another tab has made since" {
   make(one, :clear)
   one.click("Put it back")
   expect other.name_of(css("#pond")) == "The pond, with 2 ducks at row 6 column 6, row 6 column 8"
+}
+
+test "whichever pond came before, only the workshop's own work can be put back" {
+  set_time_limit(2m)
+  tab = open_blank_tab()
+  (saved, own) = each(
+    (none, `"b..55.351."`),
+    (some(`"damaged"`), `"b..55.351."`),
+    (some(`"9.00.44.35."`), `"9.00.44.35."`),
+  )
+
+  for address in ["lesson=13", "day=2027-03-01", "wild=1", "challenge=5.21.22.345.1117"] {
+    tab.visit("/?{address}")
+    tab.store(:local, "too-many-ducks.workshop", saved)
+    for key in ["h", "f"] { tab.press(key) }
+    choose_pond(tab, "The Workshop")
+    expect tab.is_disabled("Put it back")
+    make(tab, :resize(7))
+    tab.click("Put it back")
+    expect tab.stored(:local, "too-many-ducks.workshop") == own
+  }
 }

@@ -1,7 +1,7 @@
 import test_tabs { BrowserTab, css, open_tab, role, wait }
 import ./looking { pond_drawing, poster_drawing }
 import ./paint/layout { Layout }
-import ./playing { cast, charms_cast, pick, tally }
+import ./playing { cast, charms_cast, choose_pond, pick, tally }
 import ./rules/squares { Square }
 
 with test_tabs
@@ -145,4 +145,12 @@ test "ducks and rocks that went with a smaller pond, or the eraser, can be put b
   expect tab.stored(:local, "too-many-ducks.workshop") != made
   tab.click("Put it back")
   expect tab.stored(:local, "too-many-ducks.workshop") == made and tab.is_disabled("Put it back")
+}
+
+test "a lesson's game doesn't come into the workshop to be put back" {
+  tab = open_tab("/?lesson=13")
+  cast(tab, 2, :noo)
+  choose_pond(tab, "The Workshop")
+  expect tab.name_of(css("#pond")) == "The pond, with 1 duck at row 6 column 6"
+  expect charms_cast(tab) == ["wad-eek-noo"] and tab.is_disabled("Put it back")
 }
