@@ -33,8 +33,8 @@ Where the brief is silent, this page decides as follows.
   charm that was last said, so the first spell changes a syllable too.
 - A syllable may be said twice. Its two copies cancel like any others.
 - A solved pond earns a star, another for making par, and another for using no hint. Undo is free.
-  A hint counts until the pond is left or restarted while it's solved. Going back to the start in
-  the spellbook is a restart, but Undo never is, even on a pond that takes one spell.
+  A hint counts until the pond is solved and then left or restarted. Going back to the start in the
+  spellbook is a restart, but Undo never is, even on a pond that takes one spell.
 - Every pond that has a puzzle keeps its unfinished game: the spells, and whether a hint counts, but
   not a syllable that's only picked. A pond that was left solved opens at its start, with no hint.
   A challenge has one game, however its link is written.
@@ -43,7 +43,8 @@ Where the brief is silent, this page decides as follows.
 - Tabs on different ponds never save over each other's games. On the same pond each tab plays its
   own game, and the latest move is the one saved, with that tab's hint or lack of one.
 - A saved game that isn't a legal, unfinished game of its pond is ignored, and so is one that goes
-  on past a win. If the browser won't save a game, play goes on, and nothing is said.
+  on past a win. If it can be read at all, it's one of the 50 until its pond is played or it gets
+  too old. If the browser won't save a game, play goes on, and nothing is said.
 - Par is the fewest spells possible, except in a friend's challenge, where it's how many they took.
   A challenge has at most eight spells, and offers only the syllables that were said in it.
 - A challenge's link begins with a check, as in `?challenge=14-749-b..55.351.0718`. If its code is
@@ -109,9 +110,10 @@ Unless it says otherwise, each is about a call that ends without a panic.
 - What's kept of an unfinished game opens as that same game, with every spell and its hint. Nothing
   is kept of a solved one, and a pond with nothing kept opens at its start with no hint. Saving it
   after each move, and reading it back from the browser, is only tested.
-- Two ponds never save their games under one name. For two challenges that's only tested.
-- The game with the latest turn is never dropped, and none is while there are 50 or fewer. Which
-  ones go after that is only tested.
+- A lesson, a day or a wild pond never shares its game's name with any other pond. That different
+  challenges don't is only tested.
+- The game that's numbered as the latest is never dropped, and none is while there are 50 or fewer.
+  That each move numbers its game so, and that the oldest ones go, is only tested.
 
 **The workshop and links**
 
@@ -121,7 +123,8 @@ Unless it says otherwise, each is about a call that ends without a panic.
 - A new link's code is refused if it has lost any number of characters from its end, or has any one
   character changed. That a whole one opens, and that the page writes and reads its links this way,
   is only tested.
-- Any code that reads as a game without a check is still that game as a link.
+- A link with no check opens as whatever game its code reads as. That the code reads as it always
+  has is only tested.
 - Reading a link's code and making a challenge of it never panic, whatever the code holds.
 
 ## What's checked as the page runs
@@ -163,11 +166,12 @@ the words that a screen reader is given, but the page hasn't been tried with one
 | lessons/ | The 24 lessons, each as a map and a series of charms |
 | outing.stet | The ponds that can be visited, and their addresses |
 | game.stet | A game on one pond: its puzzle, spells, hint and stars |
-| kept.stet | What's kept of an unfinished game, how its pond opens again, and which games are dropped |
+| kept.stet | What's kept of an unfinished game, and which games make way for newer ones |
 | state/ | The game in progress, saving, keys, sound and the animation's clock |
 | paint/ | Everything that's drawn on a canvas |
 | views/, app.stet | The markup, with a style sheet beside each view |
 
 The page uses Stet's look, icons, dialog, toasts and shortcuts. It leaves out extra/undo, because a
 game already holds all of its steps, and the rules are proved about that list. "Put it back" keeps
-just one earlier pond.
+just one earlier pond. Unfinished games don't use storage.slot, in which two tabs can save over each
+other, or storage.records, which loads only after a pond has opened.
