@@ -16,6 +16,7 @@ pub view PondView() {
     aria-label="The pond, with {describe(play.series.now().flock)}"
     on.mount={await keep_painted(element)}
   ></canvas>
+
   // This is apart from the canvas's label and the tally, which change with every cast.
   <p class="sr-only">{describe_pond(play.series.pond)}</p>
   if workshop.can_arrange { <Placer/> }
