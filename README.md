@@ -8,9 +8,9 @@ Choose a syllable, say another in its place, and cast. The pond shows what will 
 do. Get a duck onto every lily pad, and none anywhere else, in as few spells as the poster says.
 It works with a mouse, a finger or the keys that "How to play" lists.
 
-There are 24 lessons, a pond of the day, numbered wild ponds, and a workshop where a flock that
-you make in up to eight spells can be sent to a friend as a link. Stars, unfinished games and the
-workshop's pond are kept in the browser.
+There are 24 lessons, 300 floods in which a huge flock falls to a few ducks, a pond of the day,
+numbered wild ponds, and a workshop where a flock that you make in up to eight spells can be sent to
+a friend as a link. Stars, unfinished games and the workshop's pond are kept in the browser.
 
     stet run --watch    # serves the page on port 8080
     stet test           # runs the tests, many of them in Chromium
@@ -41,7 +41,10 @@ Where the brief is silent, this page decides as follows.
 - The 50 unfinished games that were played most recently are kept. A cast, Undo, Restart or hint is
   playing, and opening a pond isn't. A game that was taken back to its start is still one of the 50.
 - Tabs on different ponds never save over each other's games. On the same pond each tab plays its
-  own game, and the latest move is the one saved, with that tab's hint or lack of one.
+  own game, and the latest move is the one saved, with that tab's hint or lack of one. That leaves a
+  way around a hint, which the owner has accepted.
+- A pond is begun if it would open with a spell cast or a hint counted. "Ponds" writes "begun" on
+  each such flood and lesson, and on today's Pond of the Day, as things stand when it's opened.
 - A saved game that isn't a legal, unfinished game of its pond is ignored, and so is one that goes
   on past a win. If it can be read at all, it's one of the 50 until its pond is played or it gets
   too old. If the browser won't save a game, play goes on, and nothing is said.
@@ -54,14 +57,40 @@ Where the brief is silent, this page decides as follows.
 - A wild number or a date always gives the same puzzle, since people share those addresses.
 - Each day has its own seed and its own stars. Two seeds can happen to give the same pond: from 2027
   to 2036, 11 days repeat an earlier one.
-- Stars that are in a browser stay good. They're saved under a lesson's title or a day's date, so a
-  lesson can't be renamed without moving its stars. Wild ponds and challenges save none.
+- Stars that are in a browser stay good. They're saved under a lesson's title, a day's date or a
+  flood's grade and number, so a lesson can't be renamed without moving its stars. Wild ponds and
+  challenges save none. The total at the top of the page counts lessons alone.
 - On every pond, a screen reader finds the size and each rock just after the pond's picture, in
   reading order: "5 by 5, with 1 rock at row 2 column 3". A cast doesn't announce that again.
 - A browser has one workshop. Every tab that has it open shows the latest move, whichever made it.
 - "Put it back" returns the workshop to how it stood after the last piece was placed or spell was
   cast, so a resize, the eraser or Restart can be taken back. That lasts until the workshop is left
   or reloaded, or another tab changes it. It only ever returns the workshop's own work.
+
+### Floods
+
+Each grade has floods numbered 1 to 100, at addresses such as `?flood=drizzle-12`.
+
+| Grade | Pond | Ducks at the start | Par |
+|-|-|-|-|
+| Drizzle | 7 by 7 | 15 or more | 2 |
+| Downpour | 9 by 9 | 30 or more | 3 |
+| Deluge | 11 by 11 | 50 or more | 4 |
+
+- Every flood can be solved in its par, and none in fewer spells.
+- A flood's address always gives the same puzzle. An address that also names another kind of pond
+  opens that one, as it did before there were floods.
+- Solving a flood changes no other pond's stars.
+- A flood wants one to five ducks. Its rocks and its starting flock match on left and right, and
+  some way of making par leaves fewer ducks with every spell.
+- In a Downpour or a Deluge, always casting a change that leaves the fewest ducks, short of none,
+  doesn't make par, however ties are broken.
+- No two floods start with the same flock, even turned or flipped. Each grade has at least 40
+  different wanted flocks, and rocks in at least half of its ponds.
+- After a win, "Next pond" leads to the grade's next number that has no star, going round from 100
+  to 1. If there's none, the button is "More ponds".
+- A grade's "Play on" leads to its begun flood that was played most recently. If there's none, it
+  leads to the lowest number with no star, else the lowest with fewer than three, else number 1.
 
 ## What's proved
 
