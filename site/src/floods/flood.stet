@@ -1,0 +1,28 @@
+// The grades of flood, and the names that a flood goes by.
+import ../rules/pond { Side }
+
+pub table Grade | title: Str | side: Side | fewest_ducks: Int | par: Int | takes_thought: Bool {
+  drizzle       | "Drizzle"  | 7          | 15                | 2        | false
+  downpour      | "Downpour" | 9          | 30                | 3        | true
+  deluge        | "Deluge"   | 11         | 50                | 4        | true
+}
+
+pub const floods_in_a_grade = 100
+
+pub type Number = Int where 1 <= it <= floods_in_a_grade
+
+pub data Flood { grade: Grade, number: Number }
+
+pub fn Grade.floods(self) -> List<Flood> {
+  List.filled_by(floods_in_a_grade, index => Flood { grade: self, number: index + 1 })
+}
+
+pub fn Flood.title(self) -> Text { "{@grade.title} {@number}" }
+
+// The flood as an address has it, such as "drizzle-12".
+pub fn Flood.name(self) -> Text { "{@grade.name}-{@number}" }
+
+pub fn Flood.from_name(name: Str) -> Flood? {
+  (grade, some(number)) = name.cut('-') else return none
+  Flood { grade: try Grade.from_name(grade), number: try Number.of(try number.to_int()) }
+}
