@@ -4,6 +4,7 @@ import codec
 import sha256
 import test_tabs { open_tab }
 import time
+import ./floods/flood { Grade }
 import ./looking { poster_drawing }
 import ./outing { Outing, Place }
 import ./rules/charm { spelling }
@@ -41,6 +42,11 @@ test "each day of 2027 has the pond that it's always had" {
   set_time_limit(2m)
   days = date("2027-01-01").through(date("2027-12-31"))
   expect fingerprint(days.map(day => Place.daily(day))) == "5978d50c814d4521"
+}
+
+test "each flood is the one that it's always been" {
+  floods = Grade.all.flat_map(grade => grade.floods())
+  expect fingerprint(floods.map(flood => Place.flood(flood))) == "03c9b9a442bdea2d"
 }
 
 // A pond can come up again by chance, as that of 2027-03-31 does on 2031-04-11.

@@ -1,5 +1,7 @@
 // Everything that the page needs to know about a pond that can be visited.
 import time
+import ./floods/flood { Flood, floods_in_a_grade }
+import ./floods/puzzles { flood_puzzle }
 import ./lessons/book { chapter_of, lessons }
 import ./lessons/lesson { usual_cheer }
 import ./rules/arranging { lone_duck }
@@ -11,7 +13,13 @@ import ./rules/series { Series }
 import ./rules/wild { wild_puzzle }
 
 // Lessons and wild ponds are numbered from 1.
-pub type Place = lesson(Int) | daily(time.Date) | wild(Int) | challenge(code: Text) | workshop
+pub type Place =
+  | lesson(Int)
+  | flood(Flood)
+  | daily(time.Date)
+  | wild(Int)
+  | challenge(code: Text)
+  | workshop
 
 pub const wild_ponds = 999_999
 
@@ -33,6 +41,7 @@ pub fn Outing.start(self) -> Series { @puzzle?.start() else lone_duck(11, 3) }
 pub fn Outing.game_name(self) -> Text? {
   match @place {
     :lesson(number) => "lesson/{number}"
+    :flood(flood) => "flood/{flood.name()}"
     :daily(date) => "day/{date}"
     :wild(number) => "wild/{number}"
 
@@ -51,6 +60,7 @@ pub fn Outing.to(place: Place) -> Outing? {
 
   match place {
     :lesson(number) => if 1 <= number <= lessons.size { lesson_outing(number) } else { none }
+    :flood(flood) => flood_outing(flood)
     :daily(date) => daily_outing(date)
     :wild(number) => if 1 <= number <= wild_ponds { wild_outing(number) } else { none }
     :challenge(code) => challenge_outing(code)
@@ -67,6 +77,18 @@ fn lesson_outing(number: Int) -> Outing {
     note: lesson.note,
     cheer: lesson.cheer,
     puzzle: lesson.puzzle(),
+  }
+}
+
+fn flood_outing(flood: Flood) -> Outing {
+  advice =
+    if flood.grade.takes_thought { "Just taking the biggest drop won’t do." } else { "Watch the count." }
+  Outing {
+    place: :flood(flood),
+    heading: "Flood {flood.number} of {floods_in_a_grade}",
+    title: flood.title(),
+    note: "It’s raining ducks! Some way of making par leaves fewer ducks with every spell. {advice}",
+    puzzle: flood_puzzle(flood),
   }
 }
 
@@ -117,6 +139,7 @@ fn workshop_outing() -> Outing {
 pub fn Place.address(self) -> Href {
   match self {
     :lesson(number) => "?lesson={number}"
+    :flood(flood) => "?flood={flood.name()}"
     :daily(date) => "?day={date}"
     :wild(number) => "?wild={number}"
     :challenge(code) => "?challenge={code}"
@@ -128,7 +151,7 @@ pub fn Place.address(self) -> Href {
 pub fn Place.next(self) -> Place? {
   match self {
     :lesson(number) => if number < lessons.size { :lesson(number + 1) } else { :wild(1) }
-    :daily(_) | :challenge(_) | :workshop => none
+    :flood(_) | :daily(_) | :challenge(_) | :workshop => none
     :wild(number) => :wild(number % wild_ponds + 1)
   }
 }
@@ -136,10 +159,11 @@ pub fn Place.next(self) -> Place? {
 // The name that this pond's stars are saved under, if they're saved. Browsers hold these names
 // already, so one that changes loses its stars. saving.tests pins them.
 pub fn Place.record_name(self) -> Text? {
-  claim if result is not none { self is :lesson(_) | :daily(_) }
+  claim if result is not none { self is :lesson(_) | :flood(_) | :daily(_) }
 
   match self {
     :lesson(number) => lessons.get(number - 1)?.title
+    :flood(flood) => "flood/{flood.name()}"
     :daily(date) => "{date}"
     :wild(_) | :challenge(_) | :workshop => none
   }

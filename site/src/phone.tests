@@ -12,7 +12,7 @@ fn open_phone(address: Str) -> BrowserTab {
 }
 
 test "the pond and the whole charm fit a phone's screen together" {
-  tab = open_phone(each("/?lesson=1", "/?lesson=24", "/?workshop=open"))
+  tab = open_phone(each("/?lesson=1", "/?lesson=24", "/?flood=deluge-100", "/?workshop=open"))
   tab.tap("Say eek, right")
   expect not tab.overflows_horizontally(css("html"))
   (pond, charm) = (tab.bounding_box(css("#pond")), tab.bounding_box(css(".charm")))

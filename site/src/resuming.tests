@@ -2,6 +2,7 @@
 import random { Rng }
 import test_tabs { BrowserTab, css, open_blank_tab, open_tab, role, wait }
 import time
+import ./floods/flood { Flood }
 import ./game { Game }
 import ./outing { Outing, Place }
 import ./playing { cast, charms_cast, choose_pond }
@@ -110,6 +111,7 @@ test "whatever is played on each kind of pond, leaving changes nothing unless it
     :wild(2),
     :daily(day),
     :challenge("5.21.22.345.1117"),
+    :flood(Flood { grade: :downpour, number: 60 }),
   ]
   var games = places.map(place => Game(Outing.to(place) else panic("there's a pond there")))
   tab = open_blank_tab()

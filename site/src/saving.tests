@@ -55,6 +55,7 @@ test "a game that was saved opens as it was left, on each kind of pond" {
   (name, address, syllable, charm) = each(
     ("lesson/13", "/?lesson=13", "noo", "wad-noo-eek"),
     ("day/2028-02-29", "/?day=2028-02-29", "eek", "sop-eek-quack-wad"),
+    ("flood/drizzle-12", "/?flood=drizzle-012", "noo", "wad-noo-sop"),
     ("wild/1", "/?wild=1", "noo", "quack-noo-wad-noo"),
     ("challenge/b..55.351.0718", "/?challenge=0B..55.351.0718", "noo", "wad-noo-noo"),
   )

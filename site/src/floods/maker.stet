@@ -1,4 +1,4 @@
-// How the floods in the book were found, by working backward from a few ducks. The page doesn't use
+// How the floods were found, by working backward from a few ducks. The page doesn't use
 // this, so a change here alters no flood. A grade's file is what `page_of(grade)` gave.
 import random { Rng }
 import ../rules/charm { Charm, Syllable, change_between, straight }

@@ -2,6 +2,7 @@
 import router
 import time
 import widgets/toasts
+import ../floods/flood { Flood }
 import ../outing { Outing, Place }
 import ./play
 import ./progress
@@ -14,7 +15,7 @@ pub fn follow_address() {
     return
   }
 
-  if ["lesson", "day", "wild", "challenge"].any(name => router.query(name) is not none) {
+  if ["lesson", "day", "wild", "challenge", "flood"].any(name => router.query(name) is not none) {
     toasts.show("That link doesn’t lead to a pond. Perhaps part of it is missing.", kind: :warning)
   }
 
@@ -27,6 +28,7 @@ fn outing_in_address() -> Outing? {
   if router.query("wild") is some(number) { return Outing.to(:wild(try number.to_int())) }
   if router.query("challenge") is some(code) { return Outing.to(:challenge(code)) }
   if router.query("workshop") is not none { return Outing.to(:workshop) }
+  if router.query("flood") is some(name) { return Outing.to(:flood(try Flood.from_name(name))) }
   none
 }
 

@@ -1,0 +1,63 @@
+// Playing a flood.
+import test_tabs { css, open_blank_tab, open_tab, role }
+import ./looking { pond_drawing, poster_drawing }
+import ./playing { charms_cast, follow_hints }
+
+with test_tabs
+
+test "a flood has its grade's size, flock and par, and is the same in another browser on another day" {
+  set_time_limit(2m)
+  (name, title, side, fewest, par) = each(
+    ("drizzle-1", "Drizzle 1", 7, 15, 2),
+    ("downpour-50", "Downpour 50", 9, 30, 3),
+    ("deluge-100", "Deluge 100", 11, 50, 4),
+  )
+
+  tab = open_tab("/?flood={name}")
+  expect tab.texts(css("hgroup h2")) == [title]
+  expect tab.has_text(css(".note"), "fewer ducks with every spell")
+  expect tab.texts(css(".stage .sr-only"))[0].starts_with("{side} by {side}, with ")
+  (pond, poster) = (pond_drawing(tab, side), poster_drawing(tab, side))
+  wanted = poster.bytes.count(mark => mark == 'D')
+  expect pond.bytes.count(mark => mark is 'D' | '@') >= fewest and 1 <= wanted <= 5
+  expect tab.texts(css("figcaption")) == ["{wanted.with_noun("duck", "ducks")} in {par} spells"]
+
+  // The test's clock says 09:00 UTC on March 1, which is still February in Honolulu.
+  other = open_blank_tab(browser: "friend")
+  other.set_time_zone("Pacific/Honolulu")
+  other.visit("/?flood={name}")
+  expect pond_drawing(other, side) == pond and poster_drawing(other, side) == poster
+  expect charms_cast(other) == charms_cast(tab)
+}
+
+test "a flood's address with no such grade or number gets the warning" {
+  tab = open_tab("/?flood={each("drizzle-0", "drizzle-101", "deluge", "storm-1", "")}")
+  expect tab.has_text(
+    css(".toast"),
+    "That link doesn’t lead to a pond. Perhaps part of it is missing.",
+  )
+  expect tab.is_visible("One Too Many")
+}
+
+test "an address that also names another pond opens that one" {
+  (address, title) = each(
+    ("lesson=2", "Four Square"),
+    ("day=2027-01-09", "Pond of the Day"),
+    ("wild=1", "A Wild Pond"),
+    ("challenge=5.21.22.345.1117", "A Challenge"),
+    ("workshop=open", "The Workshop"),
+  )
+
+  expect open_tab("/?{address}&flood=drizzle-1").texts(css("hgroup h2")) == [title]
+}
+
+test "a flood's stars are saved beside the others, and aren't in the total at the top" {
+  tab = open_blank_tab()
+  tab.store(:local, "too-many-ducks.progress", `{"best":{"One Too Many":3,"flood/deluge-10":1}}`)
+  tab.visit("/?flood=deluge-1")
+  follow_hints(tab)
+  expect charms_cast(tab).size == 1 + 4 and tab.is_visible(role(:img, "2 of 3 stars"))
+  expect tab.is_visible(role(:img, "3 stars from lessons"))
+  expect tab.stored(:local, "too-many-ducks.progress")
+    == `{"best":{"One Too Many":3,"flood/deluge-10":1,"flood/deluge-1":2}}`
+}
