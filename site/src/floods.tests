@@ -61,3 +61,14 @@ test "a flood's stars are saved beside the others, and aren't in the total at th
   expect tab.stored(:local, "too-many-ducks.progress")
     == `{"best":{"One Too Many":3,"flood/deluge-10":1,"flood/deluge-1":2}}`
 }
+
+test "Next pond leads to the grade's next flood that has no star, going round" {
+  set_time_limit(2m)
+  tab = open_blank_tab()
+  for (solved, next) in [(1, 2), (2, 3), (4, 5), (3, 5), (100, 5)] {
+    tab.visit("/?flood=drizzle-{solved}")
+    follow_hints(tab)
+    tab.click("Next pond")
+    expect tab.texts(css("hgroup h2")) == ["Drizzle {next}"]
+  }
+}

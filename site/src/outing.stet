@@ -2,6 +2,7 @@
 import time
 import ./floods/flood { Flood, floods_in_a_grade }
 import ./floods/puzzles { flood_puzzle }
+import ./floods/standing { next_unsolved }
 import ./lessons/book { chapter_of, lessons }
 import ./lessons/lesson { usual_cheer }
 import ./rules/arranging { lone_duck }
@@ -9,6 +10,7 @@ import ./rules/challenge { challenge_from }
 import ./rules/code { code_of }
 import ./rules/link { read_link }
 import ./rules/puzzle { Puzzle }
+import ./rules/score { Progress }
 import ./rules/series { Series }
 import ./rules/wild { wild_puzzle }
 
@@ -148,10 +150,11 @@ pub fn Place.address(self) -> Href {
 }
 
 // Where to go once this pond is solved.
-pub fn Place.next(self) -> Place? {
+pub fn Place.next(self, progress: Progress) -> Place? {
   match self {
     :lesson(number) => if number < lessons.size { :lesson(number + 1) } else { :wild(1) }
-    :flood(_) | :daily(_) | :challenge(_) | :workshop => none
+    :flood(flood) => :flood(try next_unsolved(flood, progress))
+    :daily(_) | :challenge(_) | :workshop => none
     :wild(number) => :wild(number % wild_ponds + 1)
   }
 }
@@ -163,7 +166,7 @@ pub fn Place.record_name(self) -> Text? {
 
   match self {
     :lesson(number) => lessons.get(number - 1)?.title
-    :flood(flood) => "flood/{flood.name()}"
+    :flood(flood) => flood.record_name()
     :daily(date) => "{date}"
     :wild(_) | :challenge(_) | :workshop => none
   }

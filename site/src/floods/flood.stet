@@ -22,6 +22,9 @@ pub fn Flood.title(self) -> Text { "{@grade.title} {@number}" }
 // The flood as an address has it, such as "drizzle-12".
 pub fn Flood.name(self) -> Text { "{@grade.name}-{@number}" }
 
+// The name that its stars are saved under. Browsers hold these already, so it can't change.
+pub fn Flood.record_name(self) -> Text { "flood/{@name()}" }
+
 pub fn Flood.from_name(name: Str) -> Flood? {
   (grade, some(number)) = name.cut('-') else return none
   Flood { grade: try Grade.from_name(grade), number: try Number.of(try number.to_int()) }

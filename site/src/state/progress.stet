@@ -6,6 +6,7 @@ import ../rules/score { Progress }
 
 live saved = storage.slot("too-many-ducks.progress", Progress())
 
+pub live earned = @saved.value
 pub live lesson_stars = lessons.sum(lesson => stars(lesson.title))
 
 pub fn stars(name: Str) -> Int { @saved.value.stars(name) }

@@ -3,6 +3,7 @@ import icons { Icon }
 import ../rules/puzzle { Puzzle }
 import ../rules/score { Stars }
 import ../state/play
+import ../state/progress
 import ./stars { StarRow }
 
 pub view Victory(puzzle: Puzzle, stars: Stars, on.browse) {
@@ -20,7 +21,7 @@ pub view Victory(puzzle: Puzzle, stars: Stars, on.browse) {
         if play.had_hint { "With a hint" } else { "Without a hint" }
       </Feat>
     </ul>
-    if play.outing.place.next() is some(next) {
+    if play.outing.place.next(progress.earned) is some(next) {
       <a class="button primary" href={next.address()} autofocus>
         "Next pond"<Icon name={icons.arrow_right}/>
       </a>

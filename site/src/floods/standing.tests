@@ -1,0 +1,27 @@
+import ../rules/score { Stars }
+import ./flood { Grade, Number }
+
+fn drizzle(number: Number) -> Flood { Flood { grade: :drizzle, number } }
+
+// Every flood of the other grades has a star, and these Drizzles have as many as `stars` says.
+fn with_stars(stars: fn(Int) -> Int) -> Progress {
+  var progress = Progress()
+  for flood in Grade.all.flat_map(grade => grade.floods()) {
+    earned = if flood.grade == :drizzle { stars(flood.number) } else { 1 }
+    if Stars.of(earned) is some(best) { progress.record(flood.record_name(), best) }
+  }
+
+  progress
+}
+
+test "the next flood is the first one on that has no star, going round" {
+  progress = with_stars(number => Int(number is not 1 | 5 | 100))
+  next = [1, 4, 5, 99, 100].map(number => next_unsolved(drizzle(number), progress)?.number else 0)
+  expect next == [5, 5, 100, 100, 1]
+}
+
+test "a flood doesn't lead on to itself, even if its star couldn't be saved" {
+  progress = with_stars(number => Int(number != 40))
+  expect next_unsolved(drizzle(40), progress) is none
+  expect next_unsolved(drizzle(41), progress) == drizzle(40)
+}
