@@ -29,3 +29,15 @@ test "a finger can place a duck and cast, and leaves no forecast behind" {
   wait(2s)
   expect charms_cast(tab) == ["wad-eek-noo", "sop-eek-noo"] and tally(tab) == "6 ducks"
 }
+
+test "Ponds, and a grade's floods, fit a phone with no sideways scrolling" {
+  tab = open_phone("/?flood=downpour-100")
+  tab.resize(each(360, 390), 680)
+  tab.tap("Ponds")
+  for shown in [".grades", ".floods"] {
+    if shown == ".floods" { tab.tap(css("#grade-downpour")) }
+    (sheet, ponds) = (tab.bounding_box(css("dialog")), tab.bounding_box(css(shown)))
+    expect sheet.x >= 0.0 and ponds.x + ponds.width <= sheet.x + sheet.width <= 390.0
+    expect [css("html"), css("dialog"), css(shown)].all(box => not tab.overflows_horizontally(box))
+  }
+}

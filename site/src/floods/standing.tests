@@ -1,5 +1,5 @@
 import ../rules/score { Stars }
-import ./flood { Grade, Number }
+import ./flood { Number }
 
 fn drizzle(number: Number) -> Flood { Flood { grade: :drizzle, number } }
 
@@ -24,4 +24,10 @@ test "a flood doesn't lead on to itself, even if its star couldn't be saved" {
   progress = with_stars(number => Int(number != 40))
   expect next_unsolved(drizzle(40), progress) is none
   expect next_unsolved(drizzle(41), progress) == drizzle(40)
+}
+
+test "a grade counts its own floods and stars, and no others" {
+  progress = with_stars(number => if number <= 3 { number } else if number == 100 { 2 } else { 0 })
+  expect Grade.all.map(grade => solved_in(grade, progress)) == [4, 100, 100]
+  expect Grade.all.map(grade => stars_in(grade, progress)) == [8, 100, 100]
 }

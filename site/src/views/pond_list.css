@@ -27,6 +27,49 @@ a[aria-current] { border-color: var(--duck) }
 b { font: 700 1.3rem / 1.1 var(--font-heading) }
 .title { color: var(--quiet); font-size: 0.8rem; line-height: 1.2 }
 
+.grades { grid-template-columns: repeat(3, 1fr) }
+
+.grade {
+  display: flex;
+  border: 1px solid var(--edge);
+  border-radius: var(--radius);
+  background: var(--panel);
+}
+
+.grade.current { border-color: var(--duck) }
+
+.grade button {
+  display: grid;
+  flex: 1;
+  gap: 0.25rem;
+  padding: 0.55rem 0.7rem;
+  border-radius: inherit;
+  color: white;
+  text-align: start;
+}
+
+.grade button:hover { background: var(--edge) }
+.grade b { display: flex; align-items: center; gap: 0.15rem; font-size: 1.15rem }
+.grade b :global(svg) { color: var(--quiet) }
+
+.standing { display: flex; flex-wrap: wrap; gap: 0 0.75rem; color: var(--quiet); font-size: 0.8rem }
+
+.flood-heading {
+  display: flex;
+  flex-wrap: wrap;
+  align-items: center;
+  gap: 0.4rem 0.9rem;
+  margin-block: 0 0.9rem;
+}
+
+.flood-heading h3 { margin: 0; color: white; font: 700 1.3rem var(--font-heading) }
+
+.floods { grid-template-columns: repeat(10, 1fr) }
+.floods a { grid-template-rows: auto 1em; padding-inline: 0; font-size: 0.85rem }
+.floods b { font-size: 1.1rem }
+
 @media (width < 44rem) {
   .lessons { grid-template-columns: repeat(3, 1fr) }
+  .grades { grid-template-columns: 1fr }
+  .floods { grid-template-columns: repeat(5, 1fr) }
 }

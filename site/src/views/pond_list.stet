@@ -1,5 +1,7 @@
 // A dialog that lists every pond, with the stars that it has earned.
 import icons { Icon }
+import ../floods/flood { Grade, floods_in_a_grade }
+import ../floods/standing { solved_in, stars_in }
 import ../lessons/book { chapters, lessons }
 import ../outing { Place, wild_ponds }
 import ../state/play
@@ -12,32 +14,87 @@ pub view PondList(on.close) {
   var today = travel.today()
   var wild_number = 1 + Random.below(wild_ponds)
 
+  // The grade whose floods are shown in place of the other ponds.
+  var chosen: Grade? = none
+
+  fn go_back(from: Grade) {
+    @chosen = none
+    Window.focus("grade-{from.name}")
+  }
+
   <Sheet title="Choose a pond" on.close={on.close()}>
-    <div class="ponds outdoors">
-      <PondLink place={:daily(@today)} title="Pond of the Day" on.follow={on.close()}>
-        <Icon name={icons.sunrise}/>
-      </PondLink>
-      <PondLink place={:wild(@wild_number)} title="A Wild Pond" on.follow={on.close()}>
-        <Icon name={icons.dices}/>
-      </PondLink>
-      <PondLink place={:workshop} title="The Workshop" on.follow={on.close()}>
-        <Icon name={icons.flask_conical}/>
-      </PondLink>
-    </div>
-    for chapter in chapters key chapter.title {
-      <h3>{chapter.title}</h3>
-      <div class="ponds lessons">
-        for index, lesson in lessons if chapter.lessons.has(lesson) key index {
-          <PondLink place={:lesson(index + 1)} title={lesson.title} on.follow={on.close()}>
-            "{index + 1}"
-          </PondLink>
+    if @chosen is some(grade) {
+      <FloodList grade={grade} on.back={go_back(grade)} on.follow={on.close()}/>
+    } else {
+      <div class="ponds outdoors">
+        <PondLink place={:daily(@today)} title="Pond of the Day" on.follow={on.close()}>
+          <Icon name={icons.sunrise}/>
+        </PondLink>
+        <PondLink place={:wild(@wild_number)} title="A Wild Pond" on.follow={on.close()}>
+          <Icon name={icons.dices}/>
+        </PondLink>
+        <PondLink place={:workshop} title="The Workshop" on.follow={on.close()}>
+          <Icon name={icons.flask_conical}/>
+        </PondLink>
+      </div>
+      <h3>"Floods"</h3>
+      <div class="ponds grades">
+        for grade in Grade.all {
+          <div class="grade" class.current={is_playing(grade)}>
+            <button
+              id="grade-{grade.name}"
+              class="plain"
+              autofocus={is_playing(grade)}
+              on.click={@chosen = grade}
+            >
+              <b>{grade.title}<Icon name={icons.chevron_right}/></b>
+              <Standing grade={grade}/>
+            </button>
+          </div>
         }
       </div>
+      for chapter in chapters key chapter.title {
+        <h3>{chapter.title}</h3>
+        <div class="ponds lessons">
+          for index, lesson in lessons if chapter.lessons.has(lesson) key index {
+            <PondLink place={:lesson(index + 1)} title={lesson.title} on.follow={on.close()}>
+              "{index + 1}"
+            </PondLink>
+          }
+        </div>
+      }
     }
   </Sheet>
 }
 
-view PondLink(place: Place, title: Str, on.follow, children: view()) {
+fn is_playing(grade: Grade) -> Bool { play.outing.place is :flood(flood) and flood.grade == grade }
+
+view Standing(grade: Grade) {
+  <span class="standing">
+    <span>"Par {grade.par}"</span>
+    <span>"{solved_in(grade, progress.earned)} of {floods_in_a_grade} solved"</span>
+    <span>{stars_in(grade, progress.earned).with_noun("star", "stars")}</span>
+  </span>
+}
+
+view FloodList(grade: Grade, on.back, on.follow) {
+  <div class="flood-heading">
+    <button autofocus={not is_playing(grade)} on.click={on.back()}>
+      <Icon name={icons.arrow_left}/>"All ponds"
+    </button>
+    <h3>{grade.title}</h3>
+    <Standing grade={grade}/>
+  </div>
+  <div class="ponds floods">
+    for flood in grade.floods() key flood.number {
+      <PondLink place={:flood(flood)} on.follow={on.follow()}>
+        <span class="sr-only">"{grade.title} "</span>"{flood.number}"
+      </PondLink>
+    }
+  </div>
+}
+
+view PondLink(place: Place, title: Str? = none, on.follow, children: view()) {
   is_current = play.outing.place == place
 
   <a
@@ -47,7 +104,7 @@ view PondLink(place: Place, title: Str, on.follow, children: view()) {
     on.click={on.follow()}
   >
     <b>children()</b>
-    <span class="title">{title}</span>
+    if title is some(words) { <span class="title">{words}</span> }
     if place.record_name() is some(name) { <StarRow stars={progress.stars(name)}/> }
   </a>
 }
