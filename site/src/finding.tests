@@ -16,6 +16,15 @@ fn standings(tab: BrowserTab) -> List<Text> {
   said
 }
 
+// The begun ponds' titles. This opens "Ponds", and closes it again.
+fn begun(tab: BrowserTab, grade: Grade? = none) -> List<Text> {
+  tab.click("Ponds")
+  if grade is some(chosen) { choose_grade(tab, chosen) }
+  titles = tab.texts(css("a:has(.begun) :is(.title, .floods b)"))
+  tab.click("Close")
+  titles
+}
+
 fn cast_recipe(tab: BrowserTab, flood: Flood, spells: Int) {
   for change in flood_puzzle(flood).recipe.changes()[..spells] {
     cast(tab, change.slot + 1, change.syllable)
@@ -75,4 +84,58 @@ test "the keys alone reach a flood, and the focus is never lost on the way" {
   expect tab.is_focused(css("#grade-drizzle"))
   for key in ["enter", "tab", "tab", "enter"] { tab.press(key) }
   expect tab.texts(css("hgroup h2")) == ["Drizzle 2"]
+}
+
+test "a lesson, the Pond of the Day and a flood are begun by a spell or a hint, and say so" {
+  set_time_limit(2m)
+  keys = each("h", "hf")
+  tab = open_tab("/")
+  expect begun(tab).is_empty()
+  for address in ["lesson=13", "day=2027-03-01", "flood=deluge-7"] {
+    tab.visit("/?{address}")
+    for key in keys.chars { tab.press("{key}") }
+  }
+
+  expect begun(tab) == ["Pond of the Day", "Mind the Rock"]
+  expect begun(tab, :deluge) == ["Deluge 7"] and begun(tab, :drizzle).is_empty()
+  tab.click("Ponds")
+  expect tab.name_of(css("a[href$='?lesson=13']")) == "13 Mind the Rock 0 of 3 stars begun"
+  choose_grade(tab, :deluge)
+  expect tab.name_of(css(".floods a:nth-child(7)")) == "Deluge 7 0 of 3 stars begun"
+  expect tab.is_visible("begun")
+}
+
+test "a saved game that its pond wouldn't open with isn't begun, and nor is yesterday's pond" {
+  tab = open_tab("/")
+  for (name, changes, had_hint) in [
+    ("lesson/1", `{"slot":0,"syllable":"wad"}`, true),
+    ("lesson/2", `{"slot":0,"syllable":"fizz"}`, true),
+    ("lesson/3", "", false),
+    ("lesson/4", "\{", true),
+    ("lesson/13", `{"slot":1,"syllable":"noo"}`, false),
+    ("day/2027-02-28", "", true),
+    ("flood/drizzle-1", `{"slot":4,"syllable":"noo"}`, true),
+    ("flood/drizzle-2", "", true),
+  ] {
+    game = "\{\"changes\":[{changes}],\"had_hint\":{had_hint},\"turn\":1}"
+    tab.store(:local, "too-many-ducks.game/{name}", game)
+  }
+
+  expect begun(tab) == ["Mind the Rock"] and begun(tab, :drizzle) == ["Drizzle 2"]
+}
+
+test "Ponds shows what either tab has played, with no reload" {
+  (one, other) = (open_tab("/?lesson=13"), open_tab("/?flood=drizzle-1"))
+  for tab in [one, other] { expect begun(tab).is_empty() }
+  cast(one, 2, :noo)
+  other.click("Hint")
+  expect begun(one, :drizzle) == ["Drizzle 1"]
+  follow_hints(other)
+  for tab in [one, other] {
+    expect standings(tab)[0] == "Par 2, 1 of 100 solved, 2 stars"
+      and begun(tab, :drizzle).is_empty()
+    expect begun(tab) == ["Mind the Rock"]
+    tab.click("Ponds")
+    expect tab.name_of(css("a[href$='?lesson=13']")) == "13 Mind the Rock 0 of 3 stars begun"
+  }
 }

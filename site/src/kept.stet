@@ -42,6 +42,12 @@ pub fn opening_game(outing: Outing, kept: Kept?) -> Game {
   Game.resumed(outing, left.changes, left.had_hint) else Game(outing)
 }
 
+// The pond would open with a spell cast or a hint counted.
+pub fn Kept.is_begun(self, outing: Outing) -> Bool {
+  game = opening_game(outing, self)
+  game.series.spells() > 0 or game.had_hint
+}
+
 // Only a forged turn could be too high to add to, and that mustn't stop play.
 pub fn next_turn(games: [Kept]) -> Int {
   claim every kept in games { kept.turn < result or result == Int.max_value() }

@@ -41,15 +41,19 @@ pub fn Outing.start(self) -> Series { @puzzle?.start() else lone_duck(11, 3) }
 
 // The name that this pond's unfinished game is saved under. saving.tests pins these.
 pub fn Outing.game_name(self) -> Text? {
-  match @place {
+  // A challenge has one game, however its link is written.
+  if @place is :challenge(_) { return "challenge/{code_of((try @puzzle).recipe)}" }
+  @place.game_name()
+}
+
+// The same name without making the pond's puzzle, which is slow. This is none for a challenge.
+pub fn Place.game_name(self) -> Text? {
+  match self {
     :lesson(number) => "lesson/{number}"
     :flood(flood) => "flood/{flood.name()}"
     :daily(date) => "day/{date}"
     :wild(number) => "wild/{number}"
-
-    // A challenge has one game, however its link is written.
-    :challenge(_) => "challenge/{code_of((try @puzzle).recipe)}"
-    :workshop => none
+    :challenge(_) | :workshop => none
   }
 }
 

@@ -3,17 +3,28 @@
 import json
 import ../game { Game }
 import ../kept { Kept, next_turn, opening_game }
-import ../outing { Outing }
+import ../outing { Outing, Place }
 
 const key_prefix = "too-many-ducks.game/"
 
 pub fn game_at(outing: Outing) -> Game {
-  opening_game(outing, if key_for(outing) is some(key) { read(key) } else { none })
+  opening_game(outing, kept_as(outing.game_name()))
+}
+
+// Those of these ponds that are begun, each with the turn of its latest move.
+pub fn begun_among(places: [Place]) -> Map<Place, Int> {
+  var begun = Map<Place, Int>()
+  for place in places {
+    kept = kept_as(place.game_name()) else continue
+    if Outing.to(place) is some(outing) and kept.is_begun(outing) { begun[place] = kept.turn }
+  }
+
+  begun
 }
 
 // This is called after each move. If the browser won't save, play goes on without it.
 pub fn keep(game: Game) {
-  key = key_for(game.outing) else return
+  key = key_for(game.outing.game_name() else return)
   kept = Kept.of(game, next_turn(read_all().values()))
   if Storage.set(:local, key, kept.map(it => json.encode(it))) { drop_the_oldest() }
 }
@@ -26,7 +37,9 @@ fn drop_the_oldest() {
   }
 }
 
-fn key_for(outing: Outing) -> Text? { "{key_prefix}{try outing.game_name()}" }
+fn key_for(name: Str) -> Text { "{key_prefix}{name}" }
+
+fn kept_as(name: Text?) -> Kept? { read(key_for(try name)) }
 
 fn read(key: Str) -> Kept? { json.try_decode<Kept>(try Storage.get(:local, key)) }
 

@@ -8,6 +8,7 @@ h3 { margin: 0.9rem 0 0.4rem; color: var(--quiet); font: italic 1.1rem var(--fon
 .outdoors .title { color: white; font: 700 1.05rem var(--font-heading) }
 
 a {
+  position: relative;
   display: grid;
   grid-template-rows: auto 1fr 1em;
   justify-items: center;
@@ -26,6 +27,18 @@ a:hover { background: var(--edge) }
 a[aria-current] { border-color: var(--duck) }
 b { font: 700 1.3rem / 1.1 var(--font-heading) }
 .title { color: var(--quiet); font-size: 0.8rem; line-height: 1.2 }
+
+.begun {
+  position: absolute;
+  inset: -0.4rem 0.3rem auto auto;
+  padding: 0 0.35rem 0.05rem;
+  border-radius: 0.5rem;
+  background: #7fe3ff;
+  color: #0b1428;
+  font-size: 0.7rem;
+  font-weight: 700;
+  line-height: 1.2;
+}
 
 .grades { grid-template-columns: repeat(3, 1fr) }
 

@@ -1,11 +1,13 @@
 // A dialog that lists every pond, with the stars that it has earned.
 import icons { Icon }
+import time
 import ../floods/flood { Grade, floods_in_a_grade }
 import ../floods/standing { solved_in, stars_in }
 import ../lessons/book { chapters, lessons }
 import ../outing { Place, wild_ponds }
 import ../state/play
 import ../state/progress
+import ../state/shelf
 import ../state/travel
 import ./sheet { Sheet }
 import ./stars { StarRow }
@@ -13,6 +15,7 @@ import ./stars { StarRow }
 pub view PondList(on.close) {
   var today = travel.today()
   var wild_number = 1 + Random.below(wild_ponds)
+  var begun = shelf.begun_among(marked_places(@today))
 
   // The grade whose floods are shown in place of the other ponds.
   var chosen: Grade? = none
@@ -24,16 +27,16 @@ pub view PondList(on.close) {
 
   <Sheet title="Choose a pond" on.close={on.close()}>
     if @chosen is some(grade) {
-      <FloodList grade={grade} on.back={go_back(grade)} on.follow={on.close()}/>
+      <FloodList grade={grade} begun={@begun} on.back={go_back(grade)} on.follow={on.close()}/>
     } else {
       <div class="ponds outdoors">
-        <PondLink place={:daily(@today)} title="Pond of the Day" on.follow={on.close()}>
+        <PondLink place={:daily(@today)} begun={@begun} title="Pond of the Day" on.follow={on.close()}>
           <Icon name={icons.sunrise}/>
         </PondLink>
-        <PondLink place={:wild(@wild_number)} title="A Wild Pond" on.follow={on.close()}>
+        <PondLink place={:wild(@wild_number)} begun={@begun} title="A Wild Pond" on.follow={on.close()}>
           <Icon name={icons.dices}/>
         </PondLink>
-        <PondLink place={:workshop} title="The Workshop" on.follow={on.close()}>
+        <PondLink place={:workshop} begun={@begun} title="The Workshop" on.follow={on.close()}>
           <Icon name={icons.flask_conical}/>
         </PondLink>
       </div>
@@ -57,7 +60,7 @@ pub view PondList(on.close) {
         <h3>{chapter.title}</h3>
         <div class="ponds lessons">
           for index, lesson in lessons if chapter.lessons.has(lesson) key index {
-            <PondLink place={:lesson(index + 1)} title={lesson.title} on.follow={on.close()}>
+            <PondLink place={:lesson(index + 1)} begun={@begun} title={lesson.title} on.follow={on.close()}>
               "{index + 1}"
             </PondLink>
           }
@@ -65,6 +68,13 @@ pub view PondList(on.close) {
       }
     }
   </Sheet>
+}
+
+// The ponds that are marked if they're begun.
+fn marked_places(today: time.Date) -> List<Place> {
+  [Place.daily(today)]
+    + List.filled_by(lessons.size, index => Place.lesson(index + 1))
+    + Grade.all.flat_map(grade => grade.floods()).map(flood => Place.flood(flood))
 }
 
 fn is_playing(grade: Grade) -> Bool { play.outing.place is :flood(flood) and flood.grade == grade }
@@ -77,7 +87,7 @@ view Standing(grade: Grade) {
   </span>
 }
 
-view FloodList(grade: Grade, on.back, on.follow) {
+view FloodList(grade: Grade, begun: Map<Place, Int>, on.back, on.follow) {
   <div class="flood-heading">
     <button autofocus={not is_playing(grade)} on.click={on.back()}>
       <Icon name={icons.arrow_left}/>"All ponds"
@@ -87,14 +97,14 @@ view FloodList(grade: Grade, on.back, on.follow) {
   </div>
   <div class="ponds floods">
     for flood in grade.floods() key flood.number {
-      <PondLink place={:flood(flood)} on.follow={on.follow()}>
+      <PondLink place={:flood(flood)} begun={begun} on.follow={on.follow()}>
         <span class="sr-only">"{grade.title} "</span>"{flood.number}"
       </PondLink>
     }
   </div>
 }
 
-view PondLink(place: Place, title: Str? = none, on.follow, children: view()) {
+view PondLink(place: Place, begun: Map<Place, Int>, title: Str? = none, on.follow, children: view()) {
   is_current = play.outing.place == place
 
   <a
@@ -106,5 +116,6 @@ view PondLink(place: Place, title: Str? = none, on.follow, children: view()) {
     <b>children()</b>
     if title is some(words) { <span class="title">{words}</span> }
     if place.record_name() is some(name) { <StarRow stars={progress.stars(name)}/> }
+    if begun.has(place) { <span class="begun">"begun"</span> }
   </a>
 }
