@@ -90,7 +90,8 @@ Each grade has floods numbered 1 to 100, at addresses such as `?flood=drizzle-12
 - After a win, "Next pond" leads to the grade's next number that has no star, going round from 100
   to 1. If there's none, the button is "More ponds".
 - A grade's "Play on" leads to its begun flood that was played most recently. If there's none, it
-  leads to the lowest number with no star, else the lowest with fewer than three, else number 1.
+  leads to the lowest number with no star, else the lowest with fewer than three, else number 1. If
+  that's the flood that has just been solved, it opens again at its start, with no hint.
 
 ## What's proved
 

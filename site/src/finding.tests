@@ -2,7 +2,8 @@
 import test_tabs { BrowserTab, css, open_blank_tab, open_tab, role }
 import ./floods/flood { Flood, Grade }
 import ./floods/puzzles { flood_puzzle }
-import ./playing { cast, follow_hints }
+import ./outing { Outing }
+import ./playing { cast, cast_by_keys, charms_cast, follow_hints }
 
 with test_tabs
 
@@ -23,6 +24,19 @@ fn begun(tab: BrowserTab, grade: Grade? = none) -> List<Text> {
   titles = tab.texts(css("a:has(.begun) :is(.title, .floods b)"))
   tab.click("Close")
   titles
+}
+
+// The floods that the grades' "Play on" links lead to. This opens "Ponds", and closes it again.
+fn play_on(tab: BrowserTab) -> List<Text> {
+  tab.click("Ponds")
+  expect tab.texts(css(".grade a")) == ["Play on", "Play on", "Play on"]
+  names = Grade.all.map(grade => {
+    address = tab.attribute(css("#grade-{grade.name} + a"), "href") else panic("it's a link")
+    Text(address.cut_text("?flood=").1 else panic("it leads to a flood"))
+  })
+
+  tab.click("Close")
+  names
 }
 
 fn cast_recipe(tab: BrowserTab, flood: Flood, spells: Int) {
@@ -138,4 +152,81 @@ test "Ponds shows what either tab has played, with no reload" {
     tab.click("Ponds")
     expect tab.name_of(css("a[href$='?lesson=13']")) == "13 Mind the Rock 0 of 3 stars begun"
   }
+}
+
+test "Play on leads to the begun flood that was played most recently" {
+  set_time_limit(2m)
+  tab = open_tab("/")
+  expect play_on(tab) == ["drizzle-1", "downpour-1", "deluge-1"]
+  for flood in [Flood { grade: :downpour, number: 7 }, Flood { grade: :downpour, number: 3 }] {
+    tab.visit("/?flood={flood.name()}")
+    cast_recipe(tab, flood, 1)
+  }
+
+  tab.visit("/?flood=downpour-9")
+  expect begun(tab, :downpour) == ["Downpour 3", "Downpour 7"]
+  expect play_on(tab) == ["drizzle-1", "downpour-3", "deluge-1"]
+
+  tab.click("Ponds")
+  tab.click("Play on: Downpour 3")
+  expect tab.texts(css("hgroup h2")) == ["Downpour 3"] and not tab.is_visible(role(:dialog))
+  tab.click("Undo")
+  expect begun(tab, :downpour) == ["Downpour 7"]
+  expect play_on(tab) == ["drizzle-1", "downpour-7", "deluge-1"]
+
+  tab.visit("/?flood=downpour-9")
+  tab.click("Hint")
+  expect begun(tab, :downpour) == ["Downpour 7", "Downpour 9"]
+  expect play_on(tab) == ["drizzle-1", "downpour-9", "deluge-1"]
+}
+
+test "a flood that has made way for 50 later games isn't begun" {
+  set_time_limit(4m)
+  tab = open_tab("/?flood=drizzle-5")
+  tab.set_frame_rate(2)
+  cast_recipe(tab, Flood { grade: :drizzle, number: 5 }, 1)
+  for number in 1..=50 {
+    tab.visit("/?wild={number}")
+    if number == 50 { expect play_on(tab)[0] == "drizzle-5" }
+    recipe = Outing.to(:wild(number))?.puzzle?.recipe else panic("there's a puzzle")
+    cast_by_keys(tab, recipe.changes()[0])
+  }
+
+  expect begun(tab, :drizzle).is_empty() and play_on(tab)[0] == "drizzle-1"
+  tab.visit("/?flood=drizzle-5")
+  expect charms_cast(tab).size == 1
+}
+
+// Every Drizzle has three stars, except 40 and 60, which have two.
+fn open_near_the_end(address: Str) -> BrowserTab {
+  stars = Grade.drizzle.floods().map(flood => {
+    "\"flood/drizzle-{flood.number}\":{if flood.number is 40 | 60 { 2 } else { 3 }}"
+  })
+
+  tab = open_blank_tab()
+  tab.set_reduced_motion(true)
+  tab.store(:local, "too-many-ducks.progress", `{"best":{?}}`.replace("?", stars.join(",")))
+  tab.visit(address)
+  tab
+}
+
+test "once a grade is all solved, a win offers more ponds, and Play on leads to a missing star" {
+  tab = open_near_the_end("/")
+  expect standings(tab)[0] == "Par 2, 100 of 100 solved, 298 stars"
+  tab.click("Ponds")
+  tab.click("Play on: Drizzle 40")
+  cast_recipe(tab, Flood { grade: :drizzle, number: 40 }, 2)
+  expect tab.is_visible("More ponds") and not tab.is_visible("Next pond")
+  expect standings(tab)[0] == "Par 2, 100 of 100 solved, 299 stars"
+  expect play_on(tab)[0] == "drizzle-60"
+}
+
+test "Play on opens the flood that's just been solved at its start, with no hint" {
+  tab = open_near_the_end("/?flood=drizzle-40")
+  follow_hints(tab)
+  tab.click("More ponds")
+  tab.click("Play on: Drizzle 40")
+  expect charms_cast(tab).size == 1
+  cast_recipe(tab, Flood { grade: :drizzle, number: 40 }, 2)
+  expect tab.is_visible(role(:img, "3 of 3 stars"))
 }

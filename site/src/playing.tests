@@ -1,6 +1,7 @@
 // The steps that a player takes, for the page tests.
 import test_tabs { BrowserTab, css }
-import ./rules/charm { Syllable }
+import ./rules/charm { Change, Syllable }
+import ./state/keys { key_for }
 
 // `place` counts from 1, as it does on the page.
 pub fn pick(tab: BrowserTab, place: Int, syllable: Syllable) {
@@ -11,6 +12,10 @@ pub fn pick(tab: BrowserTab, place: Int, syllable: Syllable) {
 pub fn cast(tab: BrowserTab, place: Int, syllable: Syllable) {
   pick(tab, place, syllable)
   tab.click("Cast")
+}
+
+pub fn cast_by_keys(tab: BrowserTab, change: Change) {
+  for key in ["{change.slot + 1}", key_for(change.syllable), "f"] { tab.press(key) }
 }
 
 pub fn charms_cast(tab: BrowserTab) -> List<Text> { tab.texts(css(".spellbook .words")) }

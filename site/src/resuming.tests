@@ -5,9 +5,8 @@ import time
 import ./floods/flood { Flood }
 import ./game { Game }
 import ./outing { Outing, Place }
-import ./playing { cast, charms_cast, choose_pond }
+import ./playing { cast, cast_by_keys, charms_cast, choose_pond }
 import ./rules/charm { Change, spelling }
-import ./state/keys { key_for }
 
 with test_tabs
 
@@ -63,10 +62,6 @@ fn drawn_move(edit rng: Rng, game: Game) -> Move {
   syllable = rng.choice(game.series.vocabulary) else panic("there are syllables")
   say = Move.say(Change { slot, syllable })
   [say, say, say, say, :hint, :undo, :restart, :go_back_to_first_spell, :win][rng.below(9)]
-}
-
-fn cast_by_keys(tab: BrowserTab, change: Change) {
-  for key in ["{change.slot + 1}", key_for(change.syllable), "f"] { tab.press(key) }
 }
 
 // Makes the move on the page, and in a game that's never saved or opened again.

@@ -1,5 +1,6 @@
 // How far a player has got with a grade, and which of its floods comes next.
-import ../rules/score { Progress }
+import ../outing { Place }
+import ../rules/score { Progress, most_stars }
 import ./flood { Flood, Grade, floods_in_a_grade }
 
 pub fn stars_of(flood: Flood, progress: Progress) -> Int { progress.stars(flood.record_name()) }
@@ -20,4 +21,16 @@ pub fn next_unsolved(after: Flood, progress: Progress) -> Flood? {
   }
 
   none
+}
+
+// Where the grade's "Play on" leads. `begun` has the turn of each begun pond's latest move.
+pub fn play_on(grade: Grade, begun: Map<Place, Int>, progress: Progress) -> Flood {
+  floods = grade.floods()
+  left = floods.filter(flood => begun.has(:flood(flood)))
+  if left.max_by(flood => begun[:flood(flood)]) is some(latest) { return latest }
+  if floods.first_where(flood => stars_of(flood, progress) == 0) is some(unsolved) {
+    return unsolved
+  }
+
+  floods.first_where(flood => stars_of(flood, progress) < most_stars) else floods[0]
 }

@@ -31,3 +31,17 @@ test "a grade counts its own floods and stars, and no others" {
   expect Grade.all.map(grade => solved_in(grade, progress)) == [4, 100, 100]
   expect Grade.all.map(grade => stars_in(grade, progress)) == [8, 100, 100]
 }
+
+test "Play on leads to the lowest flood with no star, else with fewer than three, else the first" {
+  (stars, expected) = each(([2, 3, 0, 0], 3), ([3, 2, 1, 3], 2), ([3, 3, 3, 3], 1))
+  progress = with_stars(number => stars.get(number - 1) else 3)
+  expect play_on(:drizzle, Map(), progress) == drizzle(expected)
+}
+
+test "Play on leads to the grade's own latest game, even if that flood has all of its stars" {
+  var begun = Map<Place, Int>()
+  for (number, turn) in [(3, 5), (7, 8), (9, -2)] { begun[:flood(drizzle(number))] = turn }
+  begun[:lesson(9)] = 9
+  begun[:flood(Flood { grade: :deluge, number: 3 })] = 10
+  expect play_on(:drizzle, begun, with_stars(number => 3 * Int(number == 7))) == drizzle(7)
+}

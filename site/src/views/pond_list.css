@@ -65,6 +65,18 @@ b { font: 700 1.3rem / 1.1 var(--font-heading) }
 .grade b { display: flex; align-items: center; gap: 0.15rem; font-size: 1.15rem }
 .grade b :global(svg) { color: var(--quiet) }
 
+.play-on {
+  display: flex;
+  padding: 0 0.7rem;
+  border-width: 0;
+  border-inline-start-width: 1px;
+  border-start-start-radius: 0;
+  border-end-start-radius: 0;
+  color: var(--duck);
+  font-weight: 600;
+  white-space: nowrap;
+}
+
 .standing { display: flex; flex-wrap: wrap; gap: 0 0.75rem; color: var(--quiet); font-size: 0.8rem }
 
 .flood-heading {

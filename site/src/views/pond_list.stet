@@ -1,8 +1,8 @@
 // A dialog that lists every pond, with the stars that it has earned.
 import icons { Icon }
 import time
-import ../floods/flood { Grade, floods_in_a_grade }
-import ../floods/standing { solved_in, stars_in }
+import ../floods/flood { Flood, Grade, floods_in_a_grade }
+import ../floods/standing { play_on, solved_in, stars_in }
 import ../lessons/book { chapters, lessons }
 import ../outing { Place, wild_ponds }
 import ../state/play
@@ -53,6 +53,7 @@ pub view PondList(on.close) {
               <b>{grade.title}<Icon name={icons.chevron_right}/></b>
               <Standing grade={grade}/>
             </button>
+            <PlayOn flood={play_on(grade, @begun, progress.earned)} on.follow={on.close()}/>
           </div>
         }
       </div>
@@ -85,6 +86,23 @@ view Standing(grade: Grade) {
     <span>"{solved_in(grade, progress.earned)} of {floods_in_a_grade} solved"</span>
     <span>{stars_in(grade, progress.earned).with_noun("star", "stars")}</span>
   </span>
+}
+
+view PlayOn(flood: Flood, on.follow) {
+  fn follow() {
+    // A link to the pond that's open goes nowhere, and there'd be nothing to play on a solved one.
+    if play.outing.place == :flood(flood) and play.is_solved { play.begin(play.outing) }
+    on.follow()
+  }
+
+  <a
+    class="play-on"
+    href={Place.flood(flood).address()}
+    aria-label="Play on: {flood.title()}"
+    on.click={follow()}
+  >
+    "Play on"
+  </a>
 }
 
 view FloodList(grade: Grade, begun: Map<Place, Int>, on.back, on.follow) {
