@@ -72,3 +72,12 @@ test "Next pond leads to the grade's next flood that has no star, going round" {
     expect tab.texts(css("hgroup h2")) == ["Drizzle {next}"]
   }
 }
+
+test "How to play tells of floods" {
+  tab = open_tab("/")
+  tab.click("How to play")
+  expect tab.has_text(
+    role(:dialog),
+    "a Drizzle takes two spells, a Downpour three and a Deluge four",
+  )
+}

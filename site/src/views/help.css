@@ -32,3 +32,5 @@ h3 { margin: 0; color: var(--duck); font: 700 1.1rem var(--font-heading) }
   background-image: radial-gradient(closest-side, #8487a0 72%, #4d4f63 76% 96%, transparent);
   background-size: 88% 68%;
 }
+
+.floods { margin-top: 0.25rem }

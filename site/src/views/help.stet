@@ -28,6 +28,10 @@ pub view Help(on.close) {
     <p>
       "A pond has three stars: one for the flock, one for making par, and one for doing without a hint."
     </p>
+    <h3>"Floods"</h3>
+    <p class="floods">
+      "A flood starts with a huge flock and wants five ducks or fewer. Some way of making par leaves fewer ducks with every spell. “Ponds” has 100 in each grade: a Drizzle takes two spells, a Downpour three and a Deluge four."
+    </p>
     <h3>"Keys"</h3>
     <div class="keys">
       <p>
