@@ -12,7 +12,7 @@ fn choose_grade(tab: BrowserTab, grade: Grade) { tab.click(css("#grade-{grade.na
 // What "Ponds" says of each grade. This opens it, and closes it again.
 fn standings(tab: BrowserTab) -> List<Text> {
   tab.click("Ponds")
-  said = Grade.all.map(grade => tab.texts(css("#grade-{grade.name} .standing > *")).join(", "))
+  said = Grade.all.map(grade => tab.texts(css("#grade-{grade.name} .standing")).join(""))
   tab.click("Close")
   said
 }

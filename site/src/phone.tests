@@ -40,4 +40,8 @@ test "Ponds, and a grade's floods, fit a phone with no sideways scrolling" {
     expect sheet.x >= 0.0 and ponds.x + ponds.width <= sheet.x + sheet.width <= 390.0
     expect [css("html"), css("dialog"), css(shown)].all(box => not tab.overflows_horizontally(box))
   }
+
+  // The list opens at the flood that's being played, and the way back is still on the screen.
+  (back, last) = (tab.bounding_box("All ponds"), tab.bounding_box(css(".floods a:last-child")))
+  expect back.y >= 0.0 and last.y + last.height <= 680.0
 }

@@ -54,6 +54,7 @@ b { font: 700 1.3rem / 1.1 var(--font-heading) }
 .grade button {
   display: grid;
   flex: 1;
+  justify-content: start;
   gap: 0.25rem;
   padding: 0.55rem 0.7rem;
   border-radius: inherit;
@@ -77,24 +78,33 @@ b { font: 700 1.3rem / 1.1 var(--font-heading) }
   white-space: nowrap;
 }
 
-.standing { display: flex; flex-wrap: wrap; gap: 0 0.75rem; color: var(--quiet); font-size: 0.8rem }
+.standing { color: var(--quiet); font-size: 0.8rem }
+.standing span { white-space: nowrap }
 
 .flood-heading {
   display: flex;
   flex-wrap: wrap;
   align-items: center;
   gap: 0.4rem 0.9rem;
-  margin-block: 0 0.9rem;
+  margin-block: 0 0.4rem;
 }
 
 .flood-heading h3 { margin: 0; color: white; font: 700 1.3rem var(--font-heading) }
 
-.floods { grid-template-columns: repeat(10, 1fr) }
-.floods a { grid-template-rows: auto 1em; padding-inline: 0; font-size: 0.85rem }
+/* The floods scroll by themselves, so that the way back stays in sight. */
+.floods {
+  grid-template-columns: repeat(10, 1fr);
+  max-height: max(8rem, 100dvh - 12rem);
+  margin-inline: -0.4rem;
+  padding: 0.5rem 0.4rem 0.4rem;
+  overflow-y: auto;
+}
+
+.floods a { grid-template-rows: auto 1em; padding: 0.55rem 0 0.35rem; font-size: 0.85rem }
 .floods b { font-size: 1.1rem }
 
 @media (width < 44rem) {
   .lessons { grid-template-columns: repeat(3, 1fr) }
   .grades { grid-template-columns: 1fr }
-  .floods { grid-template-columns: repeat(5, 1fr) }
+  .floods { grid-template-columns: repeat(5, 1fr); max-height: max(8rem, 100dvh - 14rem) }
 }

@@ -83,7 +83,9 @@ fn is_playing(grade: Grade) -> Bool { play.outing.place is :flood(flood) and flo
 view Standing(grade: Grade) {
   <span class="standing">
     <span>"Par {grade.par}"</span>
+    ", "
     <span>"{solved_in(grade, progress.earned)} of {floods_in_a_grade} solved"</span>
+    ", "
     <span>{stars_in(grade, progress.earned).with_noun("star", "stars")}</span>
   </span>
 }
@@ -107,7 +109,7 @@ view PlayOn(flood: Flood, on.follow) {
 
 view FloodList(grade: Grade, begun: Map<Place, Int>, on.back, on.follow) {
   <div class="flood-heading">
-    <button autofocus={not is_playing(grade)} on.click={on.back()}>
+    <button class="ghost" autofocus={not is_playing(grade)} on.click={on.back()}>
       <Icon name={icons.arrow_left}/>"All ponds"
     </button>
     <h3>{grade.title}</h3>
