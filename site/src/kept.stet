@@ -26,7 +26,7 @@ pub fn Kept.of(game: Game, turn: Int) -> Kept? {
 }
 
 // The pond opens at its start, unless what's kept is a legal, unfinished game of its own.
-pub fn opening_game(outing: Outing, kept: Kept?) -> Game {
+pub fn opening_game(outing: Outing, kept: read Kept?) -> Game {
   claim result.outing == outing and not result.is_solved()
   claim result.is_unfinished() or result == Game(outing)
   claim if kept is none { result.series.spells() == 0 and not result.had_hint }
