@@ -1,5 +1,5 @@
 // A game on one pond: its puzzle, the spells cast there so far, and whether a hint was used.
-import ./outing { Outing }
+import ./outing { Outing, Place }
 import ./rules/advice { Advice, advise }
 import ./rules/charm { Change, changed }
 import ./rules/score { Progress, Stars, stars_for }
@@ -141,6 +141,13 @@ pub fn Game.record_in(self, edit progress: Progress) {
     had = (old progress).stars(name)
     progress.stars(name)
       == if @outing.place.record_name() == name { max(had, @stars() else 0) } else { had }
+  }
+
+  // Solving a flood changes no other pond's stars.
+  claim every other: Place {
+    if @outing.place is :flood(_) and other != @outing.place and other.record_name() is some(name) {
+      progress.stars(name) == (old progress).stars(name)
+    }
   }
 
   if @stars() is some(earned) and @outing.place.record_name() is some(name) {

@@ -44,6 +44,15 @@ pub fn opening_game(outing: Outing, kept: read Kept?) -> Game {
 
 // The pond would open with a spell cast or a hint counted.
 pub fn Kept.is_begun(self, outing: Outing) -> Bool {
+  claim if result { @changes.size > 0 or @had_hint }
+
+  // No game that was left with a spell or a hint goes unmarked.
+  claim every left: Game {
+    if left.outing == outing and left.is_unfinished() and Kept.of(left, @turn) == self {
+      result == (left.series.spells() > 0 or left.had_hint)
+    }
+  }
+
   game = opening_game(outing, self)
   game.series.spells() > 0 or game.had_hint
 }

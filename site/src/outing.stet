@@ -60,6 +60,7 @@ pub fn Place.game_name(self) -> Text? {
 // This is none if there's no such place, as when an address has been mistyped.
 pub fn Outing.to(place: Place) -> Outing? {
   claim if result is some(outing) { outing.place == place }
+  claim if place is :flood(flood) { result?.puzzle == flood_puzzle(flood) }
   claim if place is :daily(_) | :wild(_) and result?.puzzle is some(puzzle) {
     3 <= puzzle.par() <= 4 and puzzle.par_is_fewest()
   }
@@ -87,8 +88,12 @@ fn lesson_outing(number: Int) -> Outing {
 }
 
 fn flood_outing(flood: Flood) -> Outing {
-  advice =
-    if flood.grade.takes_thought { "Just taking the biggest drop won’t do." } else { "Watch the count." }
+  advice = if flood.grade.takes_thought {
+    "Just taking the biggest drop won’t do."
+  } else {
+    "Watch the count."
+  }
+
   Outing {
     place: :flood(flood),
     heading: "Flood {flood.number} of {floods_in_a_grade}",
@@ -181,6 +186,13 @@ pub proof fn each_day_is_its_own(day: time.Date, other: time.Date) {
   require day != other
   claim seed_for(day) != seed_for(other)
   claim Place.daily(day).record_name() != Place.daily(other).record_name()
+}
+
+// No other pond's stars are saved under a flood's name.
+pub proof fn each_flood_has_its_own_stars(flood: Flood, other: Place) {
+  require other != :flood(flood)
+  claim Place.flood(flood).record_name() == flood.record_name()
+  claim other.record_name() != flood.record_name()
 }
 
 // Two ponds never share a saved game, unless they're both challenges.

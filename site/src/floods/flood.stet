@@ -14,7 +14,13 @@ pub type Number = Int where 1 <= it <= floods_in_a_grade
 pub data Flood { grade: Grade, number: Number }
 
 pub fn Grade.floods(self) -> List<Flood> {
-  List.filled_by(floods_in_a_grade, index => Flood { grade: self, number: index + 1 })
+  claim result.size == 100
+  claim every index, flood in result { flood.grade == self and flood.number == index + 1 }
+  claim every flood: Flood { result.has(flood) == (flood.grade == self) }
+
+  floods = List.filled_by(floods_in_a_grade, index => Flood { grade: self, number: index + 1 })
+  prove every flood: Flood { flood.grade != self or floods[flood.number - 1] == flood }
+  floods
 }
 
 pub fn Flood.title(self) -> Text { "{@grade.title} {@number}" }
@@ -29,3 +35,5 @@ pub fn Flood.from_name(name: Str) -> Flood? {
   (grade, some(number)) = name.cut('-') else return none
   Flood { grade: try Grade.from_name(grade), number: try Number.of(try number.to_int()) }
 }
+
+pub proof fn a_name_reads_back(flood: Flood) { claim Flood.from_name(flood.name()) == flood }

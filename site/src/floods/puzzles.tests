@@ -1,8 +1,14 @@
-// These take each rule from the ticket's words, and play with plain sets of squares.
 import ../rules/charm { Syllable }
 import ../rules/search { shortest_route }
 import ../rules/squares { Squares }
+import ./standard { meets_standard }
 
+test "every flood passes the proved check" {
+  set_time_limit(2m)
+  for flood in each(Grade.all).floods() { expect meets_standard(flood_puzzle(flood), flood.grade) }
+}
+
+// The rest take each rule from the README's words, and play with plain sets of squares.
 type Ducks = Set<(Int, Int)>
 
 fn plain(squares: Squares) -> Ducks { Set.of(squares.list().map(it => (it.x, it.y))) }

@@ -7,9 +7,7 @@ import ../outing { Outing, Place }
 
 const key_prefix = "too-many-ducks.game/"
 
-pub fn game_at(outing: Outing) -> Game {
-  opening_game(outing, kept_as(outing.game_name()))
-}
+pub fn game_at(outing: Outing) -> Game { opening_game(outing, kept_as(outing.game_name())) }
 
 // Those of these ponds that are begun, each with the turn of its latest move.
 pub fn begun_among(places: [Place]) -> Map<Place, Int> {

@@ -30,10 +30,20 @@ pub view PondList(on.close) {
       <FloodList grade={grade} begun={@begun} on.back={go_back(grade)} on.follow={on.close()}/>
     } else {
       <div class="ponds outdoors">
-        <PondLink place={:daily(@today)} begun={@begun} title="Pond of the Day" on.follow={on.close()}>
+        <PondLink
+          place={:daily(@today)}
+          begun={@begun}
+          title="Pond of the Day"
+          on.follow={on.close()}
+        >
           <Icon name={icons.sunrise}/>
         </PondLink>
-        <PondLink place={:wild(@wild_number)} begun={@begun} title="A Wild Pond" on.follow={on.close()}>
+        <PondLink
+          place={:wild(@wild_number)}
+          begun={@begun}
+          title="A Wild Pond"
+          on.follow={on.close()}
+        >
           <Icon name={icons.dices}/>
         </PondLink>
         <PondLink place={:workshop} begun={@begun} title="The Workshop" on.follow={on.close()}>
@@ -61,7 +71,12 @@ pub view PondList(on.close) {
         <h3>{chapter.title}</h3>
         <div class="ponds lessons">
           for index, lesson in lessons if chapter.lessons.has(lesson) key index {
-            <PondLink place={:lesson(index + 1)} begun={@begun} title={lesson.title} on.follow={on.close()}>
+            <PondLink
+              place={:lesson(index + 1)}
+              begun={@begun}
+              title={lesson.title}
+              on.follow={on.close()}
+            >
               "{index + 1}"
             </PondLink>
           }
@@ -124,7 +139,13 @@ view FloodList(grade: Grade, begun: Map<Place, Int>, on.back, on.follow) {
   </div>
 }
 
-view PondLink(place: Place, begun: Map<Place, Int>, title: Str? = none, on.follow, children: view()) {
+view PondLink(
+  place: Place,
+  begun: Map<Place, Int>,
+  title: Str? = none,
+  on.follow,
+  children: view(),
+) {
   is_current = play.outing.place == place
 
   <a
