@@ -87,6 +87,8 @@ Each grade has floods numbered 1 to 100, at addresses such as `?flood=drizzle-12
   doesn't make par, however ties are broken.
 - No two floods start with the same flock, even turned or flipped. Each grade has at least 40
   different wanted flocks, and rocks in at least half of its ponds.
+- Every flood offers the five straight syllables. Its charm has three syllables up to number 15,
+  four up to 55, and five after that, so the later ones have more ways to go wrong.
 - After a win, "Next pond" leads to the grade's next number that has no star, going round from 100
   to 1. If there's none, the button is "More ponds".
 - A grade's "Play on" leads to its begun flood that was played most recently. If there's none, it
@@ -95,9 +97,9 @@ Each grade has floods numbered 1 to 100, at addresses such as `?flood=drizzle-12
 
 ## What's proved
 
-These hold for every pond, flock and charm. The claims are in site/src/rules, game.stet, kept.stet
-and outing.stet, with one in app.stet. They're about values, and say nothing of what a view draws.
-Unless it says otherwise, each is about a call that ends without a panic.
+These hold for every pond, flock and charm. The claims are in site/src/rules, site/src/floods,
+game.stet, kept.stet and outing.stet, with one in app.stet. They're about values, and say nothing of
+what a view draws. Unless it says otherwise, each is about a call that ends without a panic.
 
 **Casting**
 
@@ -116,7 +118,7 @@ Unless it says otherwise, each is about a call that ends without a panic.
 - A game begins with the pond, the syllables, the charm and the ducks that it's given, less any
   ducks that are on rocks.
 - A puzzle's target is the last flock of such a game, and has at least one duck. That covers
-  lessons, wild ponds and links alike, since there's no other way to make a puzzle.
+  lessons, floods, wild ponds and links alike, since there's no other way to make a puzzle.
 - On every pond but the workshop, the player's game has the pond, the start and the syllables of
   that pond's puzzle. No other game can be judged against it.
 - A puzzle counts as solved exactly when the ducks are on the target's squares and no others.
@@ -132,7 +134,8 @@ Unless it says otherwise, each is about a call that ends without a panic.
   Restart does so only on a solved pond. That the Hint button takes it from the game that's being
   played is only tested.
 - Recording a win keeps the best result under that pond's name, and changes no other name's stars.
-  Only lessons and days have names. No two days have the same name, or the same seed.
+  Only lessons, floods and days have names. No two days have the same name, or the same seed.
+- No other pond has a flood's name, so recording a flood's win changes no other pond's stars.
 
 **Kept games**
 
@@ -140,10 +143,23 @@ Unless it says otherwise, each is about a call that ends without a panic.
 - What's kept of an unfinished game opens as that same game, with every spell and its hint. Nothing
   is kept of a solved one, and a pond with nothing kept opens at its start with no hint. Saving it
   after each move, and reading it back from the browser, is only tested.
-- A lesson, a day or a wild pond never shares its game's name with any other pond. That different
-  challenges don't is only tested.
+- A lesson, a flood, a day or a wild pond never shares its game's name with any other pond. That
+  different challenges don't is only tested.
+- What's kept of an unfinished game counts as begun exactly when it has a spell or a hint. Finding
+  those games in the browser, and leaving a damaged one unmarked, is only tested.
 - The game that's numbered as the latest is never dropped, and none is while there are 50 or fewer.
   That each move numbers its game so, and that the oldest ones go, is only tested.
+
+**Floods**
+
+- A puzzle that passes the check for a grade has that grade's size, flock and par, can't be solved
+  in fewer spells, and wants one to five ducks. Its sides match, and its own solution leaves fewer
+  ducks with every spell. In a Downpour or a Deluge, no game that always leaves the fewest ducks,
+  short of none, makes par. That the floods pass the check is only tested, on all 300.
+- The flood after a win is the nearest one on in its grade that has no star, going round. There's
+  none only if all the others have a star.
+- Given the begun ponds and the stars, the flood for "Play on" is the one that the rule above names.
+- A flood's grade and number, as an address has them, read back as that flood.
 
 **The workshop and links**
 
@@ -160,14 +176,19 @@ Unless it says otherwise, each is about a call that ends without a panic.
 ## What's checked as the page runs
 
 - That only the workshop's pond is set out by hand. Anywhere else it would panic, and change nothing.
-- That a lesson's charms are a legal series that leaves a new flock. The tests build all 24.
+- That a lesson's or a flood's charms are a legal series that leaves a new flock. The tests build
+  all 24 and all 300.
 
 ## What's only tested
 
 - That each syllable's arrow and key match its offset.
 - That no lesson can be solved in fewer spells than its par. A test runs the proved search on each.
 - That an address keeps its puzzle. The tests pin wild ponds 1 to 300, every day of 2027 and a few
-  later ones, and two of them on the page too. No two days of 2027 have the same pond.
+  later ones, and two of them on the page too. No two days of 2027 have the same pond. They pin
+  every flood as well.
+- That no two floods start alike, and that each grade has 40 wanted flocks and enough rocks. Flocks
+  that are only moved, turned or flipped are counted as one.
+- A grade's count of solved floods and of stars.
 - That making a wild pond comes to an end. All 999,999 were made once, outside the tests.
 - That a browser's saved stars, games, workshop and sound setting are still read, and that each
   lesson has a name of its own.
@@ -194,6 +215,7 @@ the words that a screen reader is given, but the page hasn't been tried with one
 |-|-|
 | rules/ | Casting, games, puzzles, hints, wild ponds and links, with no vars or views |
 | lessons/ | The 24 lessons, each as a map and a series of charms |
+| floods/ | The 300 floods as a line of text each, the check that they pass, how they were found, and which comes next |
 | outing.stet | The ponds that can be visited, and their addresses |
 | game.stet | A game on one pond: its puzzle, spells, hint and stars |
 | kept.stet | What's kept of an unfinished game, and which games make way for newer ones |
@@ -204,4 +226,5 @@ the words that a screen reader is given, but the page hasn't been tried with one
 The page uses Stet's look, icons, dialog, toasts and shortcuts. It leaves out extra/undo, because a
 game already holds all of its steps, and the rules are proved about that list. "Put it back" keeps
 just one earlier pond. Unfinished games don't use storage.slot, in which two tabs can save over each
-other, or storage.records, which loads only after a pond has opened.
+other, or storage.records, which loads only after a pond has opened. "Ponds" doesn't use
+widgets/tabs for the grades, since each one has its "Play on" link in view, and a tab can't hold one.
