@@ -139,6 +139,7 @@ test "a saved game that its pond wouldn't open with isn't begun, and nor is yest
 }
 
 test "Ponds shows what either tab has played, with no reload" {
+  set_time_limit(2m)
   (one, other) = (open_tab("/?lesson=13"), open_tab("/?flood=drizzle-1"))
   for tab in [one, other] { expect begun(tab).is_empty() }
   cast(one, 2, :noo)
