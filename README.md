@@ -19,6 +19,14 @@ a friend as a link. Stars, unfinished games and the workshop's pond are kept in 
 
 It's written in Stet, whose pages are experimental. It has only been tried in Chromium.
 
+## An open question
+
+Should a whisper be possible after a spell? The ticket for Whisper doesn't rule it out. But the next
+spell could then differ from the last by two syllables, or by none, against rule 3, and a friend
+might have no way to make the challenge's flock, against rule 4. So Whisper works only while the
+spellbook has no spells. Another way would be for a late whisper to begin a new spellbook from the
+ducks as they stand, but that would throw away the player's spells and the ducks that they set out.
+
 ## The rules
 
 1. After a cast, a square holds a duck exactly when an odd number of copies land there.
@@ -63,9 +71,25 @@ Where the brief is silent, this page decides as follows.
 - On every pond, a screen reader finds the size and each rock just after the pond's picture, in
   reading order: "5 by 5, with 1 rock at row 2 column 3". A cast doesn't announce that again.
 - A browser has one workshop. Every tab that has it open shows the latest move, whichever made it.
-- "Put it back" returns the workshop to how it stood after the last piece was placed or spell was
-  cast, so a resize, the eraser or Restart can be taken back. That lasts until the workshop is left
-  or reloaded, or another tab changes it. It only ever returns the workshop's own work.
+- "Put it back" returns the workshop to how it stood after the last piece was placed, syllable was
+  whispered or spell was cast, so a resize, the eraser or Restart can be taken back. That lasts
+  until the workshop is left or reloaded, or another tab changes it. It only ever returns the
+  workshop's own work.
+
+### Whispers
+
+In the workshop, Whisper or the key G puts the picked syllable into the charm without casting it.
+
+- A whisper never moves a duck or a rock, and isn't a spell, so Undo and Restart don't take it back.
+- Only the workshop's charm can be whispered. No other pond has the button, and G does nothing there.
+- A whisper changes the charm that the pond starts with. So, like placing a piece, it can't be done
+  under a spell: Whisper is disabled, and G does nothing, until the spells are undone or restarted.
+- Afterward nothing is picked, and the same syllable of the charm is still chosen, as after a cast.
+- A whisper is saved and shown in other tabs, as a placed duck is.
+- Placing a piece, resizing the pond or choosing the charm's own length keeps the charm. Another
+  length, or "Back to one duck", brings the usual one.
+- A challenge starts with the whispered charm, and knows nothing of what was whispered away. Every
+  link that opened before there were whispers gives the same puzzle.
 
 ### Floods
 
@@ -81,6 +105,7 @@ Each grade has floods numbered 1 to 100, at addresses such as `?flood=drizzle-12
 - A flood's address always gives the same puzzle. An address that also names another kind of pond
   opens that one, as it did before there were floods.
 - Solving a flood changes no other pond's stars.
+- The floods' own solutions have a pattern in common, which the owner has left for players to find.
 - A flood wants one to five ducks. Its rocks and its starting flock match on left and right, and
   some way of making par leaves fewer ducks with every spell.
 - In a Downpour or a Deluge, always casting a change that leaves the fewest ducks, short of none,
