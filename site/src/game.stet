@@ -1,6 +1,7 @@
 // A game on one pond: its puzzle, the spells cast there so far, and whether a hint was used.
 import ./outing { Outing, Place }
 import ./rules/advice { Advice, advise }
+import ./rules/arranging { with_whisper }
 import ./rules/charm { Change, changed }
 import ./rules/score { Progress, Stars, stars_for }
 import ./rules/series { Series, changes_are_legal, same_changes_give_same_steps }
@@ -84,6 +85,23 @@ pub fn Game.cast(edit self, change: Change) -> Bool {
   }
 
   @series.cast(change)
+}
+
+// Returns false unless that's a legal change to the workshop's charm, before any spell.
+pub fn Game.whisper(edit self, change: Change) -> Bool {
+  claim identical(self, Game { ..old self, series: @series })
+  claim result == (@outing.place == :workshop and with_whisper(old @series, change) is not none)
+  claim if result { with_whisper(old @series, change) == @series } else { @series == old @series }
+
+  // No duck or rock ever moves, and no spell is counted or lost.
+  claim @series.pond == old @series.pond and @series.spells() == old @series.spells()
+  claim every x: Int, y: Int {
+    @series.now().flock.has(x, y) == (old @series).now().flock.has(x, y)
+  }
+
+  if @outing.place != :workshop { return false }
+  @series = with_whisper(@series, change) else return false
+  true
 }
 
 // Takes back every spell after the first `spells`.

@@ -45,3 +45,11 @@ test "the workshop has no hints and no stars" {
   game.set_out(game_at(1).outing.puzzle?.recipe else panic("a lesson has a puzzle"))
   expect game.take_hint() is none and not game.had_hint and game.stars() is none
 }
+
+test "only the workshop's charm can be whispered" {
+  place = each(Place.workshop, Place.lesson(2), Place.wild(1), Place.challenge("b..55.351.0718"))
+  before = Game(Outing.to(place) else panic("it's a pond"))
+  var game = copy before
+  expect game.whisper(Change { slot: 0, syllable: :noo }) == (place == :workshop)
+  expect (game == before) == (place != :workshop)
+}

@@ -1,5 +1,5 @@
 // The workshop's ways of setting out a pond. Each gives a series in which nothing has been cast.
-import ./charm { Syllable, longest_charm, shortest_charm }
+import ./charm { Change, Syllable, changed, longest_charm, shortest_charm }
 import ./pond { Pond, Side }
 import ./series { Series }
 import ./squares { Square, Squares }
@@ -47,6 +47,29 @@ spec fn piece_at(series: Series, x: Int, y: Int) -> Piece? {
   } else {
     none
   }
+}
+
+// Changes one syllable of the charm without casting it. This is none if that isn't a legal change,
+// or once a spell has been cast, since the next spell has to differ from that one by one syllable.
+pub fn with_whisper(series: Series, change: Change) -> Series? {
+  spec before = series.now().charm
+  claim (result is not none)
+    == (series.spells() == 0
+      and series.vocabulary.has(change.syllable)
+      and 0 <= change.slot < before.size
+      and before[change.slot] != change.syllable)
+  claim if result is some(whispered) {
+    whispered.spells() == 0
+      and whispered.vocabulary == series.vocabulary
+      and whispered.now().charm.size == before.size
+      and every slot, syllable in whispered.now().charm {
+        syllable == if slot == change.slot { change.syllable } else { before[slot] }
+      }
+  }
+
+  if series.spells() > 0 or not series.vocabulary.has(change.syllable) { return none }
+  charm = try changed(series.now().charm, change)
+  Series(series.pond, series.vocabulary, charm, series.now().flock)
 }
 
 pub fn with_length(series: Series, length: Length) -> Series {
