@@ -30,6 +30,19 @@ test "a finger can place a duck and cast, and leaves no forecast behind" {
   expect charms_cast(tab) == ["wad-eek-noo", "sop-eek-noo"] and tally(tab) == "6 ducks"
 }
 
+test "Whisper fits beside the syllables on a phone, and a finger can press it" {
+  tab = open_phone("/?workshop=open")
+  width = each(360, 390)
+  tab.resize(width, 680)
+  tab.tap("Say sop, down")
+  (button, compass) = (tab.bounding_box("Whisper"), tab.bounding_box(css(".compass")))
+  expect button.x >= compass.x + compass.width and button.x + button.width <= F64(width)
+  expect button.height >= 44.0
+  expect [css("html"), css(".whisper")].all(box => not tab.overflows_horizontally(box))
+  tab.tap("Whisper")
+  expect charms_cast(tab) == ["sop-eek-noo"] and tally(tab) == "1 duck"
+}
+
 test "Ponds, and a grade's floods, fit a phone with no sideways scrolling" {
   tab = open_phone("/?flood=downpour-100")
   tab.resize(each(360, 390), 680)

@@ -14,6 +14,11 @@ pub fn cast(tab: BrowserTab, place: Int, syllable: Syllable) {
   tab.click("Cast")
 }
 
+pub fn whisper(tab: BrowserTab, place: Int, syllable: Syllable) {
+  pick(tab, place, syllable)
+  tab.click("Whisper")
+}
+
 pub fn cast_by_keys(tab: BrowserTab, change: Change) {
   for key in ["{change.slot + 1}", key_for(change.syllable), "f"] { tab.press(key) }
 }

@@ -2,8 +2,9 @@
 import widgets/shortcuts { Command }
 import ../rules/charm { Syllable, longest_charm }
 import ./play
+import ./workshop
 
-pub type Action = choose(slot: Int) | say(Syllable) | cast | undo | restart | hint
+pub type Action = choose(slot: Int) | say(Syllable) | cast | whisper | undo | restart | hint
 
 // These keys lie on the keyboard as the syllables do on the compass.
 const compass_keys: List<Text> = ["q", "w", "e", "a", "s", "d", "z", "x", "c"]
@@ -12,6 +13,7 @@ pub fn key_for(syllable: Syllable) -> Str { compass_keys[Int(syllable)] }
 
 pub const general_commands: List<Command<Action>> = [
   Command { id: Action.cast, label: "Cast, with a flick of the wand", keys: "f" },
+  Command { id: Action.whisper, label: "Whisper, in the workshop", keys: "g" },
   Command { id: Action.undo, label: "Undo", keys: "u" },
   Command { id: Action.restart, label: "Restart", keys: "r" },
   Command { id: Action.hint, label: "Hint", keys: "h" },
@@ -37,6 +39,7 @@ pub fn press(event: KeyEvent) {
     :choose(slot) => play.choose_slot(slot)
     :say(syllable) => play.pick(syllable)
     :cast => play.cast()
+    :whisper => workshop.whisper()
     :undo => play.undo()
     :restart => play.restart()
     :hint => play.ask_for_hint()

@@ -12,8 +12,8 @@ import ./sound
 
 var game = Game(first_outing())
 
-// The series as it was opened, or as it stood after the last spell or piece. Moves that take things
-// away leave this alone, so that the workshop can put them back.
+// The series as it was opened, or as it stood after the last spell, whisper or piece. Moves that
+// take things away leave this alone, so that the workshop can put them back.
 pub var handiwork = first_outing().start()
 
 // The latest hint, for as long as it still applies.
@@ -100,6 +100,16 @@ pub fn cast() {
 
   // The stars are saved now, in case the player leaves before the copies have landed.
   if @is_solved and @outing.place.record_name() is not none { progress.record(@game) }
+}
+
+// Returns false, and leaves the syllable picked, wherever it can't be whispered.
+pub fn whisper() -> Bool {
+  syllable = @picked else return false
+  if not @game.whisper(Change { slot: @slot, syllable }) { return false }
+
+  keep_as_handiwork()
+  forget_change()
+  true
 }
 
 // Takes back every spell after the first `spells`.

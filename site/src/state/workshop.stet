@@ -19,6 +19,8 @@ live is_open = play.outing.place == :workshop
 // Moving a rock under spells that have been cast would change what they did.
 pub live can_arrange = @is_open and play.series.spells() == 0
 
+pub live can_whisper = @can_arrange and play.next_charm is not none
+
 pub live can_put_back = @can_arrange and play.series != play.handiwork
 
 pub live cursor: Square? = if @can_arrange
@@ -47,6 +49,18 @@ pub fn restore() {
 }
 
 pub fn put_back() { play.set_out(play.handiwork) }
+
+// A whisper disables Whisper, Cast and "Put it back". If that leaves nothing with the focus, it goes
+// to where the next change begins.
+pub action whisper() {
+  restart if running
+
+  if not play.whisper() { return }
+  await next_draw()
+  if not Window.find("a, button:enabled", "id").any(((_, has_focus)) => has_focus) {
+    Window.focus("tile-{play.slot}")
+  }
+}
 
 pub fn choose_piece(chosen: Piece) { @piece = chosen }
 

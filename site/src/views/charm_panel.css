@@ -90,8 +90,8 @@ del { font-size: 0.75rem; line-height: 1; opacity: 0.75 }
 
 .actions { display: flex; gap: 0.375rem; margin-top: 0.25rem }
 .actions button { height: 3rem }
-.hint { border-color: var(--edge); background: var(--panel) }
-.hint:hover:enabled { background: var(--edge) }
+.hint, .whisper { border-color: var(--edge); background: var(--panel) }
+.hint:hover:enabled, .whisper:hover:enabled { background: var(--edge) }
 
 .cast:disabled {
   border-color: var(--edge);

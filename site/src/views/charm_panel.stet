@@ -1,8 +1,9 @@
-// The controls for changing one syllable of the charm, and casting it.
+// The controls for changing one syllable of the charm, and casting or whispering it.
 import icons { Icon }
 import ../rules/charm { Syllable }
 import ../state/keys
 import ../state/play
+import ../state/workshop
 import ./arrow { Arrow }
 
 pub view CharmPanel() {
@@ -30,6 +31,10 @@ pub view CharmPanel() {
       if play.puzzle is not none {
         <button class="hint" disabled={play.is_solved} on.click={play.ask_for_hint()}>
           <Icon name={icons.lightbulb}/>"Hint"
+        </button>
+      } else {
+        <button class="whisper" disabled={not workshop.can_whisper} on.click={workshop.whisper()}>
+          <Icon name={icons.feather}/>"Whisper"
         </button>
       }
     </div>

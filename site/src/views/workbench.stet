@@ -84,7 +84,7 @@ view Sharing() {
   } else {
     <p>"A challenge has to end with some ducks, and not just the ones that it began with."</p>
   }
-  <p>"Restart to move the ducks and rocks."</p>
+  <p>"Restart to move the ducks and rocks, or to whisper."</p>
 }
 
 fn copy_link(address: Href) {
