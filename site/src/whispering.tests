@@ -102,6 +102,23 @@ test "two tabs that each have a syllable picked keep each other's whispers" {
   expect starts_with_charm(one, "fizz-pip-noo") and starts_with_charm(other, "fizz-pip-noo")
 }
 
+test "only another length or the eraser takes a whispered charm away, and it can be put back" {
+  tab = open_workshop()
+  whisper(tab, 1, :fizz)
+  whisper(tab, 2, :pip)
+  tab.click("7")
+  tab.click("3")
+  expect starts_with_charm(tab, "fizz-pip-noo") and rocks(tab) == "7 by 7, with no rocks"
+  tab.click("4")
+  expect starts_with_charm(tab, "wad-eek-noo-sop")
+  tab.click("Put it back")
+  expect starts_with_charm(tab, "fizz-pip-noo") and rocks(tab) == "11 by 11, with no rocks"
+  tab.click("Back to one duck")
+  expect starts_with_charm(tab, "wad-eek-noo")
+  tab.click("Put it back")
+  expect starts_with_charm(tab, "fizz-pip-noo")
+}
+
 test "nothing can be whispered under a spell, until it's taken back" {
   tab = open_workshop()
   cast(tab, 3, :sop)

@@ -72,11 +72,14 @@ pub fn with_whisper(series: Series, change: Change) -> Series? {
   Series(series.pond, series.vocabulary, charm, series.now().flock)
 }
 
+// The length that the charm has already keeps it, and any other brings the usual one.
 pub fn with_length(series: Series, length: Length) -> Series {
   claim result.spells() == 0 and result.now().charm.size == length
   claim every x: Int, y: Int { piece_at(result, x, y) == piece_at(series, x, y) }
 
-  Series(series.pond, series.vocabulary, opening[..length].list(), series.steps[0].flock)
+  start = series.steps[0]
+  charm = if start.charm.size == length { start.charm } else { opening[..length].list() }
+  Series(series.pond, series.vocabulary, charm, start.flock)
 }
 
 // The pond grows or shrinks around its middle, and loses whatever no longer fits.
