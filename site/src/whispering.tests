@@ -1,5 +1,5 @@
 // A whisper changes the workshop's charm, and nothing else.
-import test_tabs { BrowserTab, css, open_tab }
+import test_tabs { BrowserTab, css, open_tab, role }
 import ./playing { cast, charms_cast, pick, whisper }
 
 with test_tabs
@@ -178,4 +178,12 @@ test "G leaves the focus and the cursor on the pond" {
   press_all(tab, "up up 1 q g space")
   expect starts_with_charm(tab, "fizz-eek-noo")
   expect ducks(tab) == "The pond, with 2 ducks at row 5 column 6, row 6 column 6"
+}
+
+test "How to play tells of whispers, and lists their key" {
+  tab = open_workshop()
+  tab.click("How to play")
+  expect tab.has_text(role(:dialog), "No duck moves, and no spell is counted.")
+  expect tab.has_text(css(".keys"), "Whisper, in the workshop")
+  expect tab.texts(css(".keys kbd")).has("G")
 }

@@ -33,4 +33,4 @@ h3 { margin: 0; color: var(--duck); font: 700 1.1rem var(--font-heading) }
   background-size: 88% 68%;
 }
 
-.floods { margin-top: 0.25rem }
+.topic { margin-top: 0.25rem }

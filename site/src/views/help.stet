@@ -29,8 +29,12 @@ pub view Help(on.close) {
       "A pond has three stars: one for the flock, one for making par, and one for doing without a hint."
     </p>
     <h3>"Floods"</h3>
-    <p class="floods">
+    <p class="topic">
       "A flood starts with a huge flock and wants five ducks or fewer. Some way of making par leaves fewer ducks with every spell. “Ponds” has 100 in each grade: a Drizzle takes two spells, a Downpour three and a Deluge four."
+    </p>
+    <h3>"Whispers"</h3>
+    <p class="topic">
+      "In the workshop, Whisper puts the syllable that you’ve picked into the charm so softly that the ducks don’t hear. No duck moves, and no spell is counted. Whisper as many as you like before the first spell, or restart to whisper again."
     </p>
     <h3>"Keys"</h3>
     <div class="keys">
