@@ -1,4 +1,5 @@
 import ./rules/charm { Syllable }
+import ./rules/link { link_for }
 
 // The lessons that take one spell or two, where random moves often win.
 type ShortLesson = Int where 1 <= it <= 3
@@ -52,4 +53,39 @@ test "only the workshop's charm can be whispered" {
   var game = copy before
   expect game.whisper(Change { slot: 0, syllable: :noo }) == (place == :workshop)
   expect (game == before) == (place != :workshop)
+}
+
+type WorkshopSlot = Int where 0 <= it < 3
+type WorkshopMove = whisper(WorkshopSlot, Syllable) | cast(WorkshopSlot, Syllable) | undo
+
+test "however whispers and spells are mixed, a friend can make the flock by the same spells" (
+  moves: List<WorkshopMove>,
+) {
+  var game = Game(Outing.to(:workshop) else panic("there's a workshop"))
+  var opening: List<Syllable> = [:wad, :eek, :noo], spells = List<Change>()
+  for move in moves {
+    match move {
+      :whisper(slot, syllable) => {
+        _ = game.whisper(Change { slot, syllable })
+        if spells.is_empty() { opening[slot] = syllable }
+      }
+      :cast(slot, syllable) => {
+        change = Change { slot, syllable }
+        if spells.size < 8 and game.cast(change) { spells.push(change) }
+      }
+      :undo => if spells.pop() is not none { game.rewind(spells.size) }
+    }
+  }
+
+  link = Outing.to(:challenge(link_for(game.series)))
+  ducks = game.series.now().flock
+  expect (link is none) == (ducks.is_empty() or ducks == game.series.steps[0].flock)
+  var friend = Game(link else return)
+  expect friend.series.now().charm == opening
+  for change in spells { expect friend.cast(change) }
+  expect friend.is_solved() and friend.series.now().flock == ducks
+  for syllable in Syllable.all {
+    expect friend.series.vocabulary.has(syllable)
+      == (opening.has(syllable) or spells.any(change => change.syllable == syllable))
+  }
 }
