@@ -75,15 +75,24 @@ pub fn with_whisper(series: Series, change: Change) -> Series? {
 // The length that the charm has already keeps it, and any other brings the usual one.
 pub fn with_length(series: Series, length: Length) -> Series {
   claim result.spells() == 0 and result.now().charm.size == length
+  claim result.now().charm
+    == if series.steps[0].charm.size == length {
+      series.steps[0].charm[..]
+    } else {
+      opening[..length]
+    }
+
   claim every x: Int, y: Int { piece_at(result, x, y) == piece_at(series, x, y) }
 
   start = series.steps[0]
-  charm = if start.charm.size == length { start.charm } else { opening[..length].list() }
-  Series(series.pond, series.vocabulary, charm, start.flock)
+  charm = if start.charm.size == length { start.charm[..] } else { opening[..length] }
+  Series(series.pond, series.vocabulary, charm.list(), start.flock)
 }
 
 // The pond grows or shrinks around its middle, and loses whatever no longer fits.
 pub fn with_side(series: Series, side: Side) -> Series {
+  claim result.spells() == 0 and result.now().charm == series.steps[0].charm
+
   margin = (side - series.pond.side) / 2
   var resized = Series(Pond(side), series.vocabulary, series.steps[0].charm, Squares())
   for (piece, squares) in [
