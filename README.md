@@ -10,7 +10,8 @@ It works with a mouse, a finger or the keys that "How to play" lists.
 
 There are 24 lessons, 300 floods in which a huge flock falls to a few ducks, a pond of the day,
 numbered wild ponds, and a workshop where a flock that you make in up to eight spells can be sent to
-a friend as a link. Stars, unfinished games and the workshop's pond are kept in the browser.
+a friend as a link. There you can whisper syllables into the charm, and so start from any charm that
+you like. Stars, unfinished games and the workshop's pond are kept in the browser.
 
     stet run --watch    # serves the page on port 8080
     stet test           # runs the tests, many of them in Chromium
@@ -189,6 +190,11 @@ what a view draws. Unless it says otherwise, each is about a call that ends with
 **The workshop and links**
 
 - Placing a duck or a rock changes that square alone, and a new length of charm moves neither.
+- Placing a piece, resizing the pond or choosing the charm's own length keeps the starting charm.
+  Any other length brings the usual one.
+- A whisper is accepted exactly when it's in the workshop, there's no spell in the spellbook, and
+  it's a change that could be cast. It changes that one syllable, and a refused one alters nothing.
+- A whisper never moves a duck or a rock, and never changes the count of spells.
 - A game becomes a challenge exactly when it has at most eight spells and ends with a new flock that
   isn't empty. The challenge has that game's pond and steps, and just the syllables that were said.
 - A new link's code is refused if it has lost any number of characters from its end, or has any one
@@ -225,6 +231,8 @@ what a view draws. Unless it says otherwise, each is about a call that ends with
   refused or reads as some other legal game.
 - That resizing the workshop's pond keeps what still fits, and that "Put it back" restores the rest,
   and never brings in another pond's game.
+- That a whisper is saved and can be put back, that "Back to one duck" brings the usual charm, and
+  that a friend can solve the link from any mix of whispers and spells.
 - That two tabs keep each other's stars and games, and each other's moves in the workshop.
 - That play goes on when the browser won't save a game.
 - All of the page itself: that its buttons, keys and touches make the right moves, that it draws the
