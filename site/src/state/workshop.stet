@@ -50,8 +50,8 @@ pub fn restore() {
 
 pub fn put_back() { play.set_out(play.handiwork) }
 
-// A whisper disables Whisper, Cast and "Put it back". If that leaves nothing with the focus, it goes
-// to where the next change begins.
+// A whisper disables Whisper, Cast and "Put it back". If that leaves nothing with the focus, it
+// goes to where the next change begins.
 pub action whisper() {
   restart if running
 
