@@ -123,9 +123,11 @@ Each grade has floods numbered 1 to 100, at addresses such as `?flood=drizzle-12
 
 ## What's proved
 
-These hold for every pond, flock and charm. The claims are in site/src/rules, site/src/floods,
-game.stet, kept.stet and outing.stet, with one in app.stet. They're about values, and say nothing of
-what a view draws. Unless it says otherwise, each is about a call that ends without a panic.
+These hold for every pond, flock and charm. They're proved of the game's rules, and not of the page
+around them. That the page makes the move you asked for, draws it, saves it and shows the saved game
+when you come back is only tested. Unless it says so, a proof doesn't rule out a panic, which is a
+move that stops with an error. The claims are in site/src/rules, site/src/floods, game.stet,
+kept.stet and outing.stet, with one in app.stet.
 
 **Casting**
 
@@ -143,12 +145,12 @@ what a view draws. Unless it says otherwise, each is about a call that ends with
 
 - A game begins with the pond, the syllables, the charm and the ducks that it's given, less any
   ducks that are on rocks.
-- A puzzle's target is the last flock of such a game, and has at least one duck. That covers
-  lessons, floods, wild ponds and links alike, since there's no other way to make a puzzle.
+- Every puzzle can be solved: its target is what a legal series of charms leaves, and has at least
+  one duck. That covers lessons, floods, wild ponds, days and challenges alike.
 - On every pond but the workshop, the player's game has the pond, the start and the syllables of
   that pond's puzzle. No other game can be judged against it.
 - A puzzle counts as solved exactly when the ducks are on the target's squares and no others.
-- The search for a shorter way misses no game of up to as many spells as it's asked to try.
+- The search for a shorter solution finds one if there is one, within the spells it's told to try.
 - The par of a wild pond or a pond of the day is three or four, and no game solves it in fewer.
 - A change that a hint names is legal, and leaves a way to finish within par. A hint never asks to
   undo more spells than were cast.
@@ -157,35 +159,36 @@ what a view draws. Unless it says otherwise, each is about a call that ends with
 
 - A pond earns stars only when it's solved: one, another within par, and another with no hint.
 - A hint counts against the game that it's taken from. Casting and Undo don't wipe it out, and
-  Restart does so only on a solved pond. That the Hint button takes it from the game that's being
-  played is only tested.
-- Recording a win keeps the best result under that pond's name, and changes no other name's stars.
-  Only lessons, floods and days have names. No two days have the same name, or the same seed.
-- No other pond has a flood's name, so recording a flood's win changes no other pond's stars.
+  Restart does so only on a solved pond.
+- Only lessons, floods and days save stars, each under a name. A win keeps the best result under
+  that name, and changes no other name's stars.
+- Solving a flood changes no other pond's stars, and no two days share their stars or their seed.
+  That no two lessons share their stars is only tested.
 
 **Kept games**
 
 - Whatever was kept, a pond opens with a legal game of its own puzzle that isn't solved.
 - What's kept of an unfinished game opens as that same game, with every spell and its hint. Nothing
-  is kept of a solved one, and a pond with nothing kept opens at its start with no hint. Saving it
-  after each move, and reading it back from the browser, is only tested.
-- A lesson, a flood, a day or a wild pond never shares its game's name with any other pond. That
-  different challenges don't is only tested.
+  is kept of a solved one, and a pond with nothing kept opens at its start with no hint.
+- A lesson, a flood, a day or a wild pond never shares its kept game with another pond. That two
+  different challenges don't share one is only tested.
 - What's kept of an unfinished game counts as begun exactly when it has a spell or a hint. Finding
   those games in the browser, and leaving a damaged one unmarked, is only tested.
-- The game that's numbered as the latest is never dropped, and none is while there are 50 or fewer.
-  That each move numbers its game so, and that the oldest ones go, is only tested.
+- No game is dropped while there are 50 or fewer, and the one marked as the latest never is. That
+  each move marks its game as the latest, and that it's the oldest ones that go, is only tested.
 
 **Floods**
 
-- A puzzle that passes the check for a grade has that grade's size, flock and par, can't be solved
-  in fewer spells, and wants one to five ducks. Its sides match, and its own solution leaves fewer
+- There's a check for floods, and a test runs it on all 300. A puzzle that passes it has its grade's
+  size, starting ducks and par, can't be solved in fewer spells, and wants one to five ducks. Its
+  rocks and its starting flock match on left and right, and some way of making par leaves fewer
   ducks with every spell. In a Downpour or a Deluge, no game that always leaves the fewest ducks,
-  short of none, makes par. That the floods pass the check is only tested, on all 300.
+  short of none, makes par.
 - The flood after a win is the nearest one on in its grade that has no star, going round. There's
   none only if all the others have a star.
-- Given the begun ponds and the stars, the flood for "Play on" is the one that the rule above names.
-- A flood's grade and number, as an address has them, read back as that flood.
+- "Play on" chooses the latest of the begun floods that were found, else the lowest with no star,
+  else the lowest with fewer than three, else number 1.
+- A flood's name in an address, such as `drizzle-12`, reads back as that flood.
 
 **The workshop and links**
 
@@ -196,12 +199,12 @@ what a view draws. Unless it says otherwise, each is about a call that ends with
   it's a change that could be cast. It changes that one syllable, and a refused one alters nothing.
 - A whisper never moves a duck or a rock, and never changes the count of spells.
 - A game becomes a challenge exactly when it has at most eight spells and ends with a new flock that
-  isn't empty. The challenge has that game's pond and steps, and just the syllables that were said.
+  isn't empty. The challenge has that game's pond, start and spells, and offers just the syllables
+  of its starting charm and its spells. That its link gives a friend that same game is only tested.
 - A new link's code is refused if it has lost any number of characters from its end, or has any one
-  character changed. That a whole one opens, and that the page writes and reads its links this way,
-  is only tested.
-- A link with no check opens as whatever game its code reads as. That the code reads as it always
-  has is only tested.
+  character changed. Other damage, such as two swapped characters, can open another puzzle.
+- An old link is never refused for having no check. That it gives the puzzle that it always has is
+  only tested.
 - Reading a link's code and making a challenge of it never panic, whatever the code holds.
 
 ## What's checked as the page runs
