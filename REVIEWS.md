@@ -1,5 +1,61 @@
 # Reviews
 
+## 2027-01-09, second review, at 0ac047a
+
+This looked where the review below didn't. One more bug was found, in the released site in Chromium
+156. The code hasn't changed since that review, so its bug is still open too.
+
+### Bug: the ducks, rocks and poster vanish after the browser restarts its graphics
+
+A browser may restart its graphics process under an open page, as after a driver's reset or when a
+phone is short of memory. Here the restart was forced.
+
+1. Open `?lesson=1`.
+2. Restart the graphics process: send the DevTools command `Browser.crashGpuProcess`, or end the
+   browser's GPU process, even while the tab is hidden.
+3. Wait 30 seconds, and go to another tab and back. Press 1, A, F, and choose "Next pond".
+
+The pond and the poster should be drawn again, since the browser gives both canvases back within
+seconds, and the game can't be played without them. Instead the poster was blank, and the pond had
+no ducks, rocks or water. Only lily pads, shadows and fireflies were drawn, at the wrong size and
+in the wrong places. Play went on, and nothing was said. In lesson 2 the poster was back, but the
+pond still had no ducks. On `?lesson=20`, the spellbook said "51 ducks" and none could be seen.
+
+A reload mends it, and no saved game or star is lost.
+
+### For the owner to decide
+
+- **A second tap on "Next pond" can cost a star.** On a phone 390 by 844, win lesson 1, and tap the
+  right end of "Next pond" twice, half a second apart. The second tap lands on lesson 2's Hint, so a
+  win in par there earns two stars. A second tap within a quarter of a second does no harm.
+- **The forecast can be of another charm than the one that's cast.** In lesson 2, click noo, and
+  rest the mouse on quack. The tiles say noo-quack, but the forecast is quack-quack's, "0 ducks".
+  F leaves two.
+- **"Ponds" has no way back to some kept games.** Cast a spell in a wild pond, and its link in
+  "Ponds" leads to another number. After midnight, yesterday's Pond of the Day isn't there either.
+  Both games are kept, but only their addresses open them.
+- **The letter keys do nothing with a Russian keyboard layout.** Buttons still work.
+- **The Sound button is all but invisible in a light high-contrast theme,** while sound is on.
+- **README.md says that site/dist "works from any folder".** It does on a web server, but its
+  index.html doesn't start the game when it's opened as a file.
+
+### What was tried, and was right
+
+- 2,000 random moves on nine puzzle ponds of every kind, against a separate model: keys, mouse and
+  touch, with and without animation, and hints, Undo, Restart, spellbook rows, links, Back, Forward
+  and reloads. The ducks, spellbook, forecast's counts, stars and "begun" marks always agreed.
+- 100 wild ponds and 50 days, with a separate solver. Each par is the fewest spells.
+- The advice in all 24 of the apprentice's lesson notes, against that solver's solutions.
+- The site in a subfolder, in one with a space and an accent in its name, and on plain http, with a
+  challenge's link copied from each.
+- The day in five time zones, a restart of the browser, a frozen workshop tab, stars after Back, and
+  a reload or a dialog during a winning cast.
+- Placing ducks at the pond's corners by mouse and touch, a phone on its side, and double clicks in
+  "Ponds". The script's memory stayed under 4 MB through 150 casts and 200 clicks with rocks.
+
+No other browser, real phone or screen reader was tried. Touch, keyboard layouts and high contrast
+were emulated.
+
 ## 2027-01-09, at 59d720c
 
 One bug was found, in the built site in Chromium 156.
