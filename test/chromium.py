@@ -137,6 +137,9 @@ class Tab:
     def texts(self, selector):
         return self.run(f"[...document.querySelectorAll({json.dumps(selector)})].map(it => it.textContent)")
 
+    def address(self):
+        return self.run("location.search")
+
     def charms_cast(self):
         return self.texts(".spellbook .words")
 

@@ -171,6 +171,22 @@ test "play goes on when the browser won't save, and the next save catches up" {
   expect tab.is_visible(role(:img, "2 stars from lessons"))
 }
 
+test "Back and Forward keep a game that the browser wouldn't save, until a later move is saved" {
+  tab = open_tab("/?lesson=1")
+  choose_pond(tab, "Four Square")
+  tab.set_storage_full(true)
+  cast(tab, 1, :noo)
+  tab.back()
+  tab.forward()
+  expect charms_cast(tab) == ["wad-quack", "noo-quack"]
+
+  tab.back()
+  tab.set_storage_full(false)
+  cast(open_tab("/?lesson=2"), 2, :sop)
+  tab.forward()
+  expect charms_cast(tab) == ["wad-quack", "wad-sop"]
+}
+
 test "the game that was played longest ago makes way for the 51st" {
   set_time_limit(4m)
   tab = open_blank_tab()
