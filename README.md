@@ -13,10 +13,11 @@ numbered wild ponds, and a workshop where a flock that you make in up to eight s
 a friend as a link. There you can whisper syllables into the charm, and so start from any charm that
 you like. Stars, unfinished games and the workshop's pond are kept in the browser.
 
-    stet run --watch    # serves the page on port 8080
-    stet test           # runs the tests, many of them in Chromium
-    stet prove          # proves the claims
-    stet release        # writes the site to site/dist, which works from any folder
+    stet run --watch       # serves the page on port 8080
+    stet test              # runs the tests, many of them in Chromium
+    stet test --scripts    # also runs those in test/, which need Python 3
+    stet prove             # proves the claims
+    stet release           # writes the site to site/dist, which works from any folder
 
 It's written in Stet, whose pages are experimental. It has only been tried in Chromium.
 
@@ -47,6 +48,8 @@ Where the brief is silent, this page decides as follows.
 - Every pond that has a puzzle keeps its unfinished game: the spells, and whether a hint counts, but
   not a syllable that's only picked. A pond that was left solved opens at its start, with no hint.
   A challenge has one game, however its link is written.
+- Back and Forward show a pond that has a puzzle just as a reload would, and never lose an unfinished
+  game's spells or hint.
 - The 50 unfinished games that were played most recently are kept. A cast, Undo, Restart or hint is
   playing, and opening a pond isn't. A game that was taken back to its start is still one of the 50.
 - Tabs on different ponds never save over each other's games. On the same pond each tab plays its
@@ -56,7 +59,9 @@ Where the brief is silent, this page decides as follows.
   each such flood and lesson, and on today's Pond of the Day, as things stand when it's opened.
 - A saved game that isn't a legal, unfinished game of its pond is ignored, and so is one that goes
   on past a win. If it can be read at all, it's one of the 50 until its pond is played or it gets
-  too old. If the browser won't save a game, play goes on, and nothing is said.
+  too old.
+- If the browser won't save a game, play goes on, and nothing is said. That page remembers the game
+  until it's reloaded or dropped by the browser, or another page saves a move on that pond.
 - Par is the fewest spells possible, except in a friend's challenge, where it's how many they took.
   A challenge has at most eight spells, and offers only the syllables that were said in it.
 - A challenge's link begins with a check, as in `?challenge=14-749-b..55.351.0718`. If its code is
@@ -238,6 +243,7 @@ kept.stet and outing.stet, with one in app.stet.
   that a friend can solve the link from any mix of whispers and spells.
 - That two tabs keep each other's stars and games, and each other's moves in the workshop.
 - That play goes on when the browser won't save a game.
+- That Back and Forward show each pond as it was last left, with the back/forward cache on.
 - All of the page itself: that its buttons, keys and touches make the right moves, that it draws the
   game and its forecast, speaks the rocks, saves each win, and fits a phone. The tests read the pond
   and the poster back from their pixels, and play every lesson through.

@@ -1,4 +1,5 @@
 // Too Many Ducks: a puzzle about a charm that copies every duck at once.
+import browser
 import icons { Icon }
 import router
 import site
@@ -35,6 +36,20 @@ task navigate {
   restart on router.url
 
   travel.follow_address()
+}
+
+// Back or Forward may wake this page from the browser's cache, or jump to the address that it has
+// already. Then the address doesn't change, but the game may have gone on in another page.
+task follow_history {
+  window.on_pageshow(event => if event.persisted { reopen() })
+  window.on_popstate(_ => reopen())
+}
+
+// The workshop follows other pages by itself.
+fn reopen() {
+  if play.puzzle is none { return }
+  play.begin(play.outing)
+  @dialog = none
 }
 
 view Page() {

@@ -7,6 +7,12 @@ import ../outing { Outing, Place }
 
 const key_prefix = "too-many-ducks.game/"
 
+// A game that the browser wouldn't save, and the text that it should have replaced.
+data Unsaved { kept: Kept?, in_place_of: Text? }
+
+// These last as long as the page does, so that Back and Forward can't lose them.
+var unsaved = Map<Text, Unsaved>()
+
 pub fn game_at(outing: Outing) -> Game { opening_game(outing, kept_as(outing.game_name())) }
 
 // Those of these ponds that are begun, each with the turn of its latest move.
@@ -24,7 +30,12 @@ pub fn begun_among(places: [Place]) -> Map<Place, Int> {
 pub fn keep(game: Game) {
   key = key_for(game.outing.game_name() else return)
   kept = Kept.of(game, next_turn(read_all().values()))
-  if Storage.set(:local, key, kept.map(it => json.encode(it))) { drop_the_oldest() }
+  if Storage.set(:local, key, kept.map(it => json.encode(it))) {
+    _ = @unsaved.swap_remove(key)
+    drop_the_oldest()
+  } else {
+    @unsaved[key] = Unsaved { kept, in_place_of: Storage.get(:local, key) }
+  }
 }
 
 fn drop_the_oldest() {
@@ -37,7 +48,15 @@ fn drop_the_oldest() {
 
 fn key_for(name: Str) -> Text { "{key_prefix}{name}" }
 
-fn kept_as(name: Text?) -> Kept? { read(key_for(try name)) }
+// Whatever another page has saved since is a later move than an unsaved one.
+fn kept_as(name: Text?) -> Kept? {
+  key = key_for(try name)
+  if @unsaved.get(key) is some(game) and game.in_place_of == Storage.get(:local, key) {
+    return game.kept
+  }
+
+  read(key)
+}
 
 fn read(key: Str) -> Kept? { json.try_decode<Kept>(try Storage.get(:local, key)) }
 
