@@ -33,7 +33,7 @@ class Browser:
         self.last_id = 0
         self.unread = b""
         flags = ["--headless", "--remote-debugging-pipe", f"--user-data-dir={self.profile}",
-                 "--disable-background-networking", "--mute-audio"]
+                 "--disable-background-networking", "--mute-audio", "--disable-gpu-process-crash-limit"]
         if os.environ.get("STET_NO_BROWSER_SANDBOX"):
             flags.append("--no-sandbox")
 
