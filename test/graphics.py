@@ -40,6 +40,42 @@ def the_pond_its_forecast_and_the_poster_come_back(browser):
     expect(lambda: pictures(tab), fresh)
 
 
+def every_canvas_of_every_kind_of_pond_comes_back_each_time(browser):
+    for address in ["lesson=20", "flood=deluge-1", "day=2027-03-01", "wild=1",
+                    "challenge=5.21.22.345.1117", "workshop=open"]:
+        tab = Tab(browser, f"?{address}")
+        for keys in ["2w", "f1s"]:
+            tab.press(keys)
+            before = (pictures(tab), tab.texts("main"))
+            restart_graphics(tab)
+            expect(lambda: (pictures(tab), tab.texts("main")), before)
+
+
+def a_pond_that_is_opened_before_the_graphics_are_back_is_drawn(browser):
+    fresh = pictures(Tab(browser, "?lesson=13"))
+    for first in ["?lesson=2", "?lesson=20", "?workshop=open"]:
+        tab = Tab(browser, first)
+        restart_graphics(tab)
+        tab.choose_pond("?lesson=13")
+        expect(lambda: pictures(tab), fresh)
+
+
+def a_page_that_was_out_of_sight_is_drawn_when_it_is_next_seen(browser):
+    tab = Tab(browser, "?lesson=13")
+    before = pictures(tab)
+    restart_graphics(Tab(browser, "?lesson=1"))
+    tab.send("Page.bringToFront")
+    expect(lambda: pictures(tab), before)
+
+    tab.load("?lesson=1")
+    restart_graphics(tab)
+    tab.go(-1)
+    expect(lambda: pictures(tab), before)
+
+
 run_tests(
     the_pond_its_forecast_and_the_poster_come_back,
+    every_canvas_of_every_kind_of_pond_comes_back_each_time,
+    a_pond_that_is_opened_before_the_graphics_are_back_is_drawn,
+    a_page_that_was_out_of_sight_is_drawn_when_it_is_next_seen,
 )
