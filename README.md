@@ -74,6 +74,8 @@ Where the brief is silent, this page decides as follows.
 - Stars that are in a browser stay good. They're saved under a lesson's title, a day's date or a
   flood's grade and number, so a lesson can't be renamed without moving its stars. Wild ponds and
   challenges save none. The total at the top of the page counts lessons alone.
+- If the browser restarts its graphics, the pond and the poster come back by themselves once it can
+  draw again. The game and the picked syllable stay as they were.
 - On every pond, a screen reader finds the size and each rock just after the pond's picture, in
   reading order: "5 by 5, with 1 rock at row 2 column 3". A cast doesn't announce that again.
 - A browser has one workshop. Every tab that has it open shows the latest move, whichever made it.
@@ -244,6 +246,7 @@ kept.stet and outing.stet, with one in app.stet.
 - That two tabs keep each other's stars and games, and each other's moves in the workshop.
 - That play goes on when the browser won't save a game.
 - That Back and Forward show each pond as it was last left, with the back/forward cache on.
+- That the pond and the poster look as they did, after Chromium's graphics process is made to crash.
 - All of the page itself: that its buttons, keys and touches make the right moves, that it draws the
   game and its forecast, speaks the rocks, saves each win, and fits a phone. The tests read the pond
   and the poster back from their pixels, and play every lesson through.

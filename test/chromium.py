@@ -32,8 +32,12 @@ class Browser:
         self.profile = tempfile.mkdtemp()
         self.last_id = 0
         self.unread = b""
+
+        # A GPU rounds colors differently from one picture to the next. Without one, there's still a
+        # graphics process to restart.
         flags = ["--headless", "--remote-debugging-pipe", f"--user-data-dir={self.profile}",
-                 "--disable-background-networking", "--mute-audio", "--disable-gpu-process-crash-limit"]
+                 "--disable-background-networking", "--mute-audio",
+                 "--disable-gpu", "--disable-gpu-process-crash-limit"]
         if os.environ.get("STET_NO_BROWSER_SANDBOX"):
             flags.append("--no-sandbox")
 

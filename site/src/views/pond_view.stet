@@ -4,17 +4,24 @@ import ../paint/easel { Easel }
 import ../paint/scene { Scene, paint_scene }
 import ../rules/pond { Pond }
 import ../rules/squares { Square, Squares }
+import ../state/graphics
 import ../state/motion
 import ../state/play
 import ../state/workshop
 import ./placer { Placer }
 
 pub view PondView() {
+  task paint {
+    restart on graphics.restorations
+
+    await next_draw()
+    await keep_painted(document.element("canvas#pond"))
+  }
+
   <canvas
     id="pond"
     role="img"
     aria-label="The pond, with {describe(play.series.now().flock)}"
-    on.mount={await keep_painted(element)}
   ></canvas>
 
   // This is apart from the canvas's label and the tally, which change with every cast.

@@ -2,11 +2,12 @@
 import browser
 import ../paint/portrait { paint_portrait }
 import ../rules/puzzle { Puzzle }
+import ../state/graphics
 import ./pond_view { describe }
 
 pub view Poster(puzzle: Puzzle) {
   task paint {
-    restart on puzzle
+    restart on puzzle, graphics.restorations
 
     await next_draw()
     canvas = document.element("canvas#wanted")
