@@ -2,7 +2,8 @@
 import random { Rng }
 import test_tabs { BrowserTab, css, open_blank_tab, open_tab, role, wait }
 import time
-import ./floods/flood { Flood }
+import ./floods/flood { Flood, Grade }
+import ./floods/puzzles { flood_puzzle }
 import ./game { Game }
 import ./outing { Outing, Place }
 import ./playing { cast, cast_by_keys, charms_cast, choose_pond }
@@ -201,6 +202,45 @@ test "the game that was played longest ago makes way for the 51st" {
   expect charms_cast(tab).size == 1
   tab.visit("/?wild=2")
   expect charms_cast(tab).size == 2
+}
+
+// Leaves lesson 2 with a hint and a spell, and then plays in each of Drizzle 1 to 50.
+fn open_after_fifty_floods(play: fn(BrowserTab, Flood)) -> BrowserTab {
+  tab = open_tab("/?lesson=2")
+  tab.set_reduced_motion(true)
+  tab.set_frame_rate(2)
+  for key in ["h", "f"] { tab.press(key) }
+  for flood in Grade.drizzle.floods()[..50] {
+    tab.visit("/?flood={flood.name()}")
+    play(tab, flood)
+  }
+
+  tab.visit("/?lesson=2")
+  tab
+}
+
+test "50 games whose only spell was undone push no other out" {
+  set_time_limit(4m)
+  tab = open_after_fifty_floods((player, flood) => {
+    cast_by_keys(player, flood_puzzle(flood).recipe.changes()[0])
+    player.click("Undo")
+  })
+
+  expect charms_cast(tab) == ["wad-quack", "noo-quack"]
+  tab.click("Ponds")
+  expect tab.texts(css("a:has(.begun) .title")) == ["Four Square"]
+  tab.click("Close")
+  cast(tab, 1, :eek)
+  expect tab.is_visible("With a hint")
+}
+
+test "50 games that have only a hint do push the oldest out" {
+  set_time_limit(4m)
+  tab = open_after_fifty_floods((player, _) => player.press("h"))
+  expect charms_cast(tab) == ["wad-quack"]
+  tab.click("Ponds")
+  tab.click(css("#grade-drizzle"))
+  expect tab.count(css(".floods .begun")) == 50
 }
 
 // Lesson 2 is the oldest of 50 games, and has a hint and two spells. The rest are wild ponds.

@@ -104,6 +104,19 @@ test "another pond's damaged game doesn't stop this one from being kept" {
   expect charms_cast(tab) == ["wad-quack", "noo-quack"]
 }
 
+test "games that were saved with no spell and no hint push no other out" {
+  tab = open_with(lesson_2_key, hinted_game([(0, "noo")]), "/?lesson=13")
+  for number in 1..=49 {
+    game = `{"changes":[],"had_hint":false,"turn":` + "{100 + number}}"
+    tab.store(:local, "too-many-ducks.game/wild/{number}", game)
+  }
+
+  cast(tab, 2, :noo)
+  tab.visit("/?lesson=2")
+  expect charms_cast(tab) == ["wad-quack", "noo-quack"]
+  expect tab.stored_keys(:local) == ["too-many-ducks.game/lesson/13", lesson_2_key]
+}
+
 test "sound that was turned off is still off" {
   expect open_with("too-many-ducks.sound", "false", "/").attribute("Sound", "aria-pressed")
     == "false"
