@@ -69,5 +69,9 @@ pub fn Kept.is_crowded_out(self, games: [Kept]) -> Bool {
   claim if every other in games { other.turn <= @turn } { not result }
   claim if games.has(self) and games.size <= 50 { not result }
 
+  // A game with no spell and no hint never pushes another out, and 50 later ones with either do.
+  spec begun = games.filter(other => other.changes.size > 0 or other.had_hint)
+  claim result == (begun.count(other => other.turn > @turn) >= 50)
+
   games.count(other => other.turn > @turn) >= most_kept
 }
