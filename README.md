@@ -51,15 +51,17 @@ Where the brief is silent, this page decides as follows.
 - Back and Forward show a pond that has a puzzle just as a reload would, and never lose an unfinished
   game's spells or hint.
 - The 50 unfinished games that were played most recently are kept. A cast, Undo, Restart or hint is
-  playing, and opening a pond isn't. A game that was taken back to its start is still one of the 50.
+  playing, and opening a pond isn't. A game with no spell and no hint isn't one of the 50, even if a
+  browser holds it already, so it never pushes another out. One that's back at its start with a hint
+  is. A game that has been pushed out stays gone, even if the spell that pushed it is undone.
 - Tabs on different ponds never save over each other's games. On the same pond each tab plays its
   own game, and the latest move is the one saved, with that tab's hint or lack of one. That leaves a
   way around a hint, which the owner has accepted.
 - A pond is begun if it would open with a spell cast or a hint counted. "Ponds" writes "begun" on
   each such flood and lesson, and on today's Pond of the Day, as things stand when it's opened.
 - A saved game that isn't a legal, unfinished game of its pond is ignored, and so is one that goes
-  on past a win. If it can be read at all, it's one of the 50 until its pond is played or it gets
-  too old.
+  on past a win. If it can be read, and has a spell or a hint, it's one of the 50 until its pond is
+  played or it gets too old.
 - If the browser won't save a game, play goes on, and nothing is said. That page remembers the game
   until it's reloaded or dropped by the browser, or another page saves a move on that pond.
 - Par is the fewest spells possible, except in a friend's challenge, where it's how many they took.
@@ -176,13 +178,16 @@ kept.stet and outing.stet, with one in app.stet.
 
 - Whatever was kept, a pond opens with a legal game of its own puzzle that isn't solved.
 - What's kept of an unfinished game opens as that same game, with every spell and its hint. Nothing
-  is kept of a solved one, and a pond with nothing kept opens at its start with no hint.
+  is kept of a solved one, or of one with no spell and no hint, and a pond with nothing kept opens
+  at its start with no hint.
 - A lesson, a flood, a day or a wild pond never shares its kept game with another pond. That two
   different challenges don't share one is only tested.
 - What's kept of an unfinished game counts as begun exactly when it has a spell or a hint. Finding
   those games in the browser, and leaving a damaged one unmarked, is only tested.
-- No game is dropped while there are 50 or fewer, and the one marked as the latest never is. That
-  each move marks its game as the latest, and that it's the oldest ones that go, is only tested.
+- A game is pushed out exactly when 50 that are marked as later have a spell or a hint. So a game
+  with neither never pushes another out, none is pushed out while there are 50 or fewer, and the
+  latest never is. That each move marks its game as the latest, and that the browser's games are the
+  ones counted and removed, is only tested.
 
 **Floods**
 

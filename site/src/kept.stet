@@ -17,13 +17,16 @@ pub data Kept {
 
 pub Kept is Json { is_saved = true }
 
-// This is none once the game is solved, so that its pond opens afresh.
+// This is none once the game is solved, so that its pond opens afresh, and if it has nothing in it.
 pub fn Kept.of(game: Game, turn: Int) -> Kept? {
-  claim (result is none) == game.is_solved()
+  claim (result is none) == (game.is_solved() or (game.series.spells() == 0 and not game.had_hint))
 
-  if game.is_solved() { return none }
-  Kept { changes: game.series.changes(), had_hint: game.had_hint, turn }
+  kept = Kept { changes: game.series.changes(), had_hint: game.had_hint, turn }
+  if game.is_solved() or kept.is_empty() { none } else { kept }
 }
+
+// These aren't saved, but a browser may hold some from an earlier version of the page.
+pub fn Kept.is_empty(self) -> Bool { @changes.is_empty() and not @had_hint }
 
 // The pond opens at its start, unless what's kept is a legal, unfinished game of its own.
 pub fn opening_game(outing: Outing, kept: read Kept?) -> Game {
@@ -73,5 +76,5 @@ pub fn Kept.is_crowded_out(self, games: [Kept]) -> Bool {
   spec begun = games.filter(other => other.changes.size > 0 or other.had_hint)
   claim result == (begun.count(other => other.turn > @turn) >= 50)
 
-  games.count(other => other.turn > @turn) >= most_kept
+  games.count(other => other.turn > @turn and not other.is_empty()) >= most_kept
 }

@@ -274,6 +274,15 @@ test "a cast, Undo, Restart or another hint is playing, and opening a pond or pi
   expect tab.stored_keys(:local).size == 50
 }
 
+test "a game that was pushed out stays gone when the spell that pushed it is undone" {
+  tab = open_with_fifty_games("/?lesson=13")
+  cast(tab, 2, :noo)
+  tab.click("Undo")
+  expect tab.stored_keys(:local).size == 49
+  choose_pond(tab, "Four Square")
+  expect charms_cast(tab) == ["wad-quack"]
+}
+
 test "no game makes way for a solved pond, the workshop, or a game that couldn't be saved" {
   tab = open_with_fifty_games("/?lesson=1")
   cast(tab, 1, :wad)

@@ -42,7 +42,7 @@ fn drop_the_oldest() {
   shelved = read_all()
   games = shelved.values()
   for key, kept in shelved {
-    if kept.is_crowded_out(games) { _ = Storage.set(:local, key, none) }
+    if kept.is_empty() or kept.is_crowded_out(games) { _ = Storage.set(:local, key, none) }
   }
 }
 
