@@ -1,0 +1,87 @@
+// "Next pond" and a winning Cast put other controls under the finger, and a second tap on the same
+// spot mustn't cost anything.
+import test_tabs { BrowserTab, css, open_blank_tab, role, wait }
+import ./playing { charms_cast }
+
+with test_tabs
+
+// A point of the window, and whether it's pressed by a finger or by the mouse.
+data Spot { x: F64, y: F64, is_touched: Bool }
+
+fn open_at_size(address: Str, width: Int, height: Int) -> BrowserTab {
+  tab = open_blank_tab()
+  tab.resize(width, height)
+  tab.set_reduced_motion(true)
+  tab.set_frame_rate(4)
+  tab.visit(address)
+  tab
+}
+
+fn press_keys(tab: BrowserTab, keys: Str) {
+  for key in keys.chars { tab.press("{key}") }
+}
+
+// `across` runs from 0 at the target's left end to 1 at its right.
+fn spot_on(tab: BrowserTab, target: Str, across: F64, is_touched: Bool) -> Spot {
+  box = tab.bounding_box(target)
+  Spot { x: box.x + box.width * across, y: box.y + box.height / 2.0, is_touched }
+}
+
+// Presses whatever is there now.
+fn press_at(tab: BrowserTab, spot: Spot) {
+  page = tab.bounding_box(css(".page"))
+  if spot.is_touched {
+    tab.finger_down(css(".page"), spot.x - page.x, spot.y - page.y)
+    tab.finger_up()
+  } else {
+    tab.point_at(css(".page"), spot.x - page.x, spot.y - page.y)
+    tab.pointer_down()
+    tab.pointer_up()
+  }
+}
+
+// Wins lesson 1 on a phone, and taps the end of "Next pond" that lesson 2's Hint will be under.
+fn tap_next_pond() -> (BrowserTab, Spot) {
+  tab = open_at_size("/?lesson=1", 390, 844)
+  press_keys(tab, "1af")
+  spot = spot_on(tab, "Next pond", 0.9, true)
+  press_at(tab, spot)
+  (tab, spot)
+}
+
+fn has_advice(tab: BrowserTab) -> Bool { tab.count(css(".advising")) == 1 }
+
+test "a second tap on Next pond takes no hint" {
+  (tab, spot) = tap_next_pond()
+  wait(each(600ms, 900ms))
+  press_at(tab, spot)
+  expect tab.is_visible("Four Square") and not has_advice(tab)
+  press_keys(tab, "1wf1df")
+  expect tab.is_visible(role(:img, "3 of 3 stars"))
+}
+
+test "after Next pond, a tap on that spot gives a hint once the second is over" {
+  (tab, spot) = tap_next_pond()
+  wait(each(1050ms, 2s))
+  press_at(tab, spot)
+  expect has_advice(tab)
+}
+
+test "after Next pond, the keys give a hint at once" {
+  (tab, _) = tap_next_pond()
+  if each(true, false) { tab.press("h") } else { tab.press_in("Hint", "enter") }
+  expect has_advice(tab)
+}
+
+test "a second click on the winning Cast undoes nothing, and Undo still does" {
+  tab = open_at_size("/?lesson=2", 1280, 800)
+  press_keys(tab, "1wf1d")
+  spot = spot_on(tab, "Cast", 0.5, false)
+  press_at(tab, spot)
+  wait(600ms)
+  press_at(tab, spot)
+  expect charms_cast(tab) == ["wad-quack", "noo-quack", "eek-quack"]
+  expect tab.is_visible("Just enough ducks!")
+  tab.click("Undo")
+  expect charms_cast(tab) == ["wad-quack", "noo-quack"]
+}
