@@ -1,5 +1,6 @@
 // "Next pond" and a winning Cast put other controls under the finger, and a second tap on the same
 // spot mustn't cost anything.
+import random { Rng }
 import test_tabs { BrowserTab, css, open_blank_tab, role, wait }
 import ./playing { charms_cast }
 
@@ -84,4 +85,62 @@ test "a second click on the winning Cast undoes nothing, and Undo still does" {
   expect tab.is_visible("Just enough ducks!")
   tab.click("Undo")
   expect charms_cast(tab) == ["wad-quack", "noo-quack"]
+}
+
+test "a press elsewhere works at once" {
+  tab = open_at_size("/?lesson=1", 390, 844)
+  press_keys(tab, "1af")
+  press_at(tab, spot_on(tab, "Next pond", 0.6, true))
+  press_at(tab, spot_on(tab, "Hint", 0.5, true))
+  expect has_advice(tab)
+}
+
+// There's a size for each of the page's layouts, and two phones.
+const sizes = [(360, 680), (390, 844), (900, 700), (1280, 800)]
+
+// Presses somewhere on the target, and again within a second, as nearly there as a finger would.
+fn press_twice(tab: BrowserTab, edit rng: Rng, target: Str, tenth: Int) {
+  box = tab.bounding_box(target)
+  spot = Spot {
+    x: box.x + box.width * (F64(tenth) + 0.5) / 10.0,
+    y: box.y + box.height * (0.15 + 0.7 * rng.float()),
+    is_touched: rng.chance(0.5),
+  }
+
+  press_at(tab, spot)
+  wait(1ms * rng.between(300, 950))
+  (dx, dy) = (F64(rng.between(-10, 10)), F64(rng.between(-10, 10)))
+  press_at(tab, Spot { ..spot, x: spot.x + dx, y: spot.y + dy })
+}
+
+test "wherever Next pond is pressed twice, the next pond's game is left as it was" {
+  set_time_limit(4m)
+  (width, height) = sizes[each(0..sizes.size)]
+  var rng = random.new(width)
+  tab = open_at_size("/?lesson=2", width, height)
+  press_keys(tab, "1wf1xf")
+  game = tab.stored(:local, "too-many-ducks.game/lesson/2")
+  for tenth in 0..10 {
+    tab.visit("/?lesson=1")
+    press_keys(tab, "1af")
+    press_twice(tab, edit rng, "Next pond", tenth)
+    expect charms_cast(tab) == ["wad-quack", "noo-quack", "sop-quack"]
+    expect tab.stored(:local, "too-many-ducks.game/lesson/2") == game
+  }
+}
+
+test "wherever a winning Cast is pressed twice, the win stands" {
+  set_time_limit(4m)
+  (width, height) = sizes[each(0..sizes.size)]
+  var rng = random.new(width)
+  tab = open_at_size("/", width, height)
+  for tenth in 0..10 {
+    tab.visit("/?lesson=2")
+    press_keys(tab, "1wf1d")
+    press_twice(tab, edit rng, "Cast", tenth)
+
+    // The second press may land on "Next pond", which loses nothing.
+    expect tab.is_visible("Just enough ducks!") or tab.address() == "/?lesson=3"
+    expect tab.stored_keys(:local) == ["too-many-ducks.progress"]
+  }
 }
