@@ -45,6 +45,10 @@ Where the brief is silent, this page decides as follows.
 - A solved pond earns a star, another for making par, and another for using no hint. Undo is free.
   A hint counts until the pond is solved and then left or restarted. Going back to the start in the
   spellbook is a restart, but Undo never is, even on a pond that takes one spell.
+- For one second after a click or tap on "Next pond" or a winning Cast, another on the same spot
+  takes no hint and undoes no spell. The same spot is within 24 CSS pixels of the first, on the
+  screen. Keys, and presses elsewhere, work at once. The page can't know what was meant, so a second
+  tap that's slower or farther off still counts, and a quick one that's meant has to be made again.
 - Every pond that has a puzzle keeps its unfinished game: the spells, and whether a hint counts, but
   not a syllable that's only picked. A pond that was left solved opens at its start, with no hint.
   A challenge has one game, however its link is written.
@@ -136,7 +140,7 @@ These hold for every pond, flock and charm. They're proved of the game's rules, 
 around them. That the page makes the move you asked for, draws it, saves it and shows the saved game
 when you come back is only tested. Unless it says so, a proof doesn't rule out a panic, which is a
 move that stops with an error. The claims are in site/src/rules, site/src/floods, game.stet,
-kept.stet and outing.stet, with one in app.stet.
+kept.stet and outing.stet, with three about the page in app.stet.
 
 **Casting**
 
@@ -169,6 +173,8 @@ kept.stet and outing.stet, with one in app.stet.
 - A pond earns stars only when it's solved: one, another within par, and another with no hint.
 - A hint counts against the game that it's taken from. Casting and Undo don't wipe it out, and
   Restart does so only on a solved pond.
+- Except by a key, the page never takes a hint, undoes, restarts or goes back in the spellbook until
+  it has found that the press isn't a second tap. Telling which presses those are is only tested.
 - Only lessons, floods and days save stars, each under a name. A win keeps the best result under
   that name, and changes no other name's stars.
 - Solving a flood changes no other pond's stars, and no two days share their stars or their seed.
@@ -269,7 +275,7 @@ the words that a screen reader is given, but the page hasn't been tried with one
 | outing.stet | The ponds that can be visited, and their addresses |
 | game.stet | A game on one pond: its puzzle, spells, hint and stars |
 | kept.stet | What's kept of an unfinished game, and which games make way for newer ones |
-| state/ | The game in progress, saving, keys, sound and the animation's clock |
+| state/ | The game in progress, saving, keys, second taps, sound and the animation's clock |
 | paint/ | Everything that's drawn on a canvas |
 | views/, app.stet | The markup, with a style sheet beside each view |
 

@@ -3,6 +3,7 @@ import browser
 import icons { Icon }
 import router
 import site
+import widgets/shortcuts { Listener }
 import widgets/toasts
 import ./game { Game }
 import ./rules/advice { advise }
@@ -11,6 +12,7 @@ import ./state/motion
 import ./state/play
 import ./state/progress
 import ./state/sound
+import ./state/taps
 import ./state/travel
 import ./views/apprentice { Apprentice }
 import ./views/charm_panel { CharmPanel }
@@ -27,6 +29,10 @@ const config = site.Config { base: "./" }
 
 // The page can't get advice without paying for it.
 claim never uses advise except [Game.take_hint]
+
+// No control takes a hint or undoes a spell without ruling out a second tap. Only the keys do.
+claim before Game.take_hint(_) { Listener.press returned _ or taps.is_repeat returned false }
+claim before Game.rewind(_, _) { Listener.press returned _ or taps.is_repeat returned false }
 
 type Dialog = ponds | help
 

@@ -3,6 +3,7 @@ import icons { Icon }
 import ../rules/charm { Syllable }
 import ../state/keys
 import ../state/play
+import ../state/taps
 import ../state/workshop
 import ./arrow { Arrow }
 
@@ -25,11 +26,20 @@ pub view CharmPanel() {
       }
     </div>
     <div class="actions">
-      <button id="cast" class="primary cast" disabled={play.next_charm is none} on.click={cast()}>
+      <button
+        id="cast"
+        class="primary cast"
+        disabled={play.next_charm is none}
+        on.click={cast(event)}
+      >
         <Icon name={icons.wand_sparkles}/>"Cast"
       </button>
       if play.puzzle is not none {
-        <button class="hint" disabled={play.is_solved} on.click={play.ask_for_hint()}>
+        <button
+          class="hint"
+          disabled={play.is_solved}
+          on.click={if not taps.is_repeat(event) { play.ask_for_hint() }}
+        >
           <Icon name={icons.lightbulb}/>"Hint"
         </button>
       } else {
@@ -42,9 +52,9 @@ pub view CharmPanel() {
 }
 
 // Casting disables the button, so the focus goes back to where the next change begins.
-fn cast() {
+fn cast(event: PointerEvent) {
   play.cast()
-  if not play.is_solved { Window.focus("tile-{play.slot}") }
+  if play.is_solved { taps.guard_spot(event) } else { Window.focus("tile-{play.slot}") }
 }
 
 view Tile(slot: Int, syllable: Syllable) {

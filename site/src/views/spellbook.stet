@@ -3,6 +3,7 @@ import icons { Icon }
 import ../rules/charm { change_between, spelling }
 import ../rules/series { Step }
 import ../state/play
+import ../state/taps
 
 pub view Spellbook() {
   live spells = play.series.spells()
@@ -14,10 +15,18 @@ pub view Spellbook() {
       } else {
         <h3>"Spells: {@spells}"</h3>
       }
-      <button class="ghost small end" disabled={@spells == 0} on.click={play.undo()}>
+      <button
+        class="ghost small end"
+        disabled={@spells == 0}
+        on.click={if not taps.is_repeat(event) { play.undo() }}
+      >
         <Icon name={icons.undo_2}/>"Undo"
       </button>
-      <button class="ghost small" disabled={@spells == 0} on.click={play.restart()}>
+      <button
+        class="ghost small"
+        disabled={@spells == 0}
+        on.click={if not taps.is_repeat(event) { play.restart() }}
+      >
         <Icon name={icons.rotate_ccw}/>"Restart"
       </button>
     </div>
@@ -38,7 +47,10 @@ view Entry(number: Int, step: Step, before: read Step?) {
     <button
       class="plain"
       aria-label="Go back to {moment}: {spelling(step.charm)}, {ducks}"
-      on.click={if number == 0 { play.restart() } else { play.rewind(number) }}
+      on.click={
+        if taps.is_repeat(event) { return }
+        if number == 0 { play.restart() } else { play.rewind(number) }
+      }
     >
       <span class="ordinal">
         if number == 0 { "·" } else { "{number}" }

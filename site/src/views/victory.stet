@@ -4,6 +4,7 @@ import ../rules/puzzle { Puzzle }
 import ../rules/score { Stars }
 import ../state/play
 import ../state/progress
+import ../state/taps
 import ./stars { StarRow }
 
 pub view Victory(puzzle: Puzzle, stars: Stars, on.browse) {
@@ -22,7 +23,7 @@ pub view Victory(puzzle: Puzzle, stars: Stars, on.browse) {
       </Feat>
     </ul>
     if play.outing.place.next(progress.earned) is some(next) {
-      <a class="button primary" href={next.address()} autofocus>
+      <a class="button primary" href={next.address()} autofocus on.click={taps.guard_spot(event)}>
         "Next pond"<Icon name={icons.arrow_right}/>
       </a>
     } else {
