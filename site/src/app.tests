@@ -1,5 +1,5 @@
 import test_tabs { css, open_tab, wait }
-import ./looking { pond_drawing, pond_drawing_now, poster_drawing }
+import ./looking { pond_drawing, pond_drawing_now, poster_drawing, ring_drawing }
 import ./playing { cast, charms_cast, duck_counts, pick, tally }
 import ./rules/charm { Syllable }
 
@@ -75,6 +75,20 @@ test "resting on a syllable tries it out, without picking it" {
   expect tally(tab) == "2 copies = 2 ducks" and tab.is_disabled("Cast")
   tab.hover(css("h1"))
   expect pond_drawing(tab, 5) == "..... ..... .oDo. ..... ....."
+}
+
+test "once a syllable is picked, resting on another doesn't change the forecast" {
+  tab = open_tab("/?lesson=2")
+  tab.click("Say noo, up")
+  for other in ["quack, in place", "eek, right", "wad, left"] {
+    tab.hover("Say {other}")
+    expect tally(tab) == "2 copies = 2 ducks"
+    expect ring_drawing(tab, 5) == "..... ..O.. ..O.. ..... ....."
+  }
+
+  tab.click("Say wad, left")
+  tab.hover("Say quack, in place")
+  expect tally(tab) == "2 copies − 2 in pairs = 0 ducks" and tab.is_disabled("Cast")
 }
 
 test "copies that would land on the bank are counted as lost" {

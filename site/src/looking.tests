@@ -43,6 +43,18 @@ pub fn pond_drawing_now(tab: BrowserTab, side: Int) -> Text {
   })
 }
 
+// `O` is one of the forecast's white rings, which mark where the ducks will be.
+pub fn ring_drawing(tab: BrowserTab, side: Int) -> Text {
+  wait(50ms)
+  layout = Layout { side }
+  pixel = tab.bounding_box(css("#pond")).width / 1000.0
+  drawing(side, square => {
+    center = layout.center(square)
+    rim = tab.color_at(css("#pond"), center.x * pixel, (center.y + 0.45 * layout.cell()) * pixel)
+    if rim.r > 220 and rim.b > 220 { "O" } else { "." }
+  })
+}
+
 pub fn poster_drawing(tab: BrowserTab, side: Int) -> Text {
   cell = tab.bounding_box(css("#wanted")).width / F64(side)
   drawing(side, square => {
