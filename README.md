@@ -42,6 +42,8 @@ Where the brief is silent, this page decides as follows.
 - A charm keeps its length, and a change replaces the syllable in one place. A pond starts with the
   charm that was last said, so the first spell changes a syllable too.
 - A syllable may be said twice. Its two copies cancel like any others.
+- Whenever Cast can be pressed, the forecast, on the pond and under it, is of the spell that it will
+  cast, wherever the mouse is. While nothing is picked, resting on a syllable tries it out.
 - A solved pond earns a star, another for making par, and another for using no hint. Undo is free.
   A hint counts until the pond is solved and then left or restarted. Going back to the start in the
   spellbook is a restart, but Undo never is, even on a pond that takes one spell.
@@ -247,6 +249,7 @@ kept.stet and outing.stet, with three about the page in app.stet.
 - That there's always a hint, and that following the hints solves a puzzle within par. Off the known
   solution, a hint looks three spells ahead, so in a challenge of five spells or more it may ask for
   an Undo that wasn't needed.
+- That the forecast on the page is of the charm that Cast will say.
 - The forecast's counts of copies that pair up or are lost, and the paths that copies fly.
 - That a link reads back as the game that it came from, and that a damaged one with no check is
   refused or reads as some other legal game.

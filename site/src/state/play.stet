@@ -36,8 +36,8 @@ pub live stars = @game.stars()
 // The charm that Cast would say.
 pub live next_charm: Charm? = charm_with(@picked)
 
-// What the charm that's being tried out would do.
-pub live forecast: Outcome? = charm_with(if @hovered is none { @picked } else { @hovered })
+// What that charm would do, or while nothing is picked, the one that's being tried out.
+pub live forecast: Outcome? = charm_with(if @picked is none { @hovered } else { @picked })
   .map(charm => Outcome(@series.pond, @series.now().flock, charm))
 
 fn first_outing() -> Outing { Outing.to(:lesson(1)) else panic("there's a first lesson") }
