@@ -21,14 +21,6 @@ you like. Stars, unfinished games and the workshop's pond are kept in the browse
 
 It's written in Stet, whose pages are experimental. It has only been tried in Chromium.
 
-## An open question
-
-Should a whisper be possible after a spell? The ticket for Whisper doesn't rule it out. But the next
-spell could then differ from the last by two syllables, or by none, against rule 3, and a friend
-might have no way to make the challenge's flock, against rule 4. So Whisper works only while the
-spellbook has no spells. Another way would be for a late whisper to begin a new spellbook from the
-ducks as they stand, but that would throw away the player's spells and the ducks that they set out.
-
 ## The rules
 
 1. After a cast, a square holds a duck exactly when an odd number of copies land there.
@@ -100,6 +92,7 @@ In the workshop, Whisper or the key G puts the picked syllable into the charm wi
 - Only the workshop's charm can be whispered. No other pond has the button, and G does nothing there.
 - A whisper changes the charm that the pond starts with. So, like placing a piece, it can't be done
   under a spell: Whisper is disabled, and G does nothing, until the spells are undone or restarted.
+  A later whisper could break rules 3 and 4.
 - Afterward nothing is picked, and the same syllable of the charm is still chosen, as after a cast.
 - A whisper is saved and shown in other tabs, as a placed duck is.
 - Placing a piece, resizing the pond or choosing the charm's own length keeps the charm. Another
