@@ -61,7 +61,8 @@ Where the brief is silent, this page decides as follows.
   on past a win. If it can be read, and has a spell or a hint, it's one of the 50 until its pond is
   played or it gets too old.
 - If the browser won't save a game, play goes on, and nothing is said. That page remembers the game
-  until it's reloaded or dropped by the browser, or another page saves a move on that pond.
+  until it's reloaded or dropped by the browser, or another page saves a move on that pond. So there
+  Back and Forward show more than a reload would.
 - Par is the fewest spells possible, except in a friend's challenge, where it's how many they took.
   A challenge has at most eight spells, and offers only the syllables that were said in it.
 - A challenge's link begins with a check, as in `?challenge=14-749-b..55.351.0718`. If its code is
@@ -274,6 +275,9 @@ the words that a screen reader is given, but the page hasn't been tried with one
 | state/ | The game in progress, saving, keys, second taps, sound and the animation's clock |
 | paint/ | Everything that's drawn on a canvas |
 | views/, app.stet | The markup, with a style sheet beside each view |
+
+The scripts in test/ play the built site in a Chromium of their own, since Stet's test tabs have no
+back/forward cache and can't lose a 2D canvas.
 
 The page uses Stet's look, icons, dialog, toasts and shortcuts. It leaves out extra/undo, because a
 game already holds all of its steps, and the rules are proved about that list. "Put it back" keeps
