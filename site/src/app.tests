@@ -1,7 +1,7 @@
 import test_tabs { css, open_tab, wait }
-import ./looking { pond_drawing, pond_drawing_now, poster_drawing, ring_drawing }
-import ./playing { cast, charms_cast, duck_counts, pick, tally }
 import ./rules/charm { Syllable }
+import ./tests/helpers/canvases { pond_drawing, pond_drawing_now, poster_drawing, ring_drawing }
+import ./tests/helpers/playing { cast, charms_cast, duck_counts, pick, tally }
 
 with test_tabs
 

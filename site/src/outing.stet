@@ -39,7 +39,7 @@ pub type Outing {
 
 pub fn Outing.start(self) -> Series { @puzzle?.start() else lone_duck(11, 3) }
 
-// The name that this pond's unfinished game is saved under. saving.tests pins these.
+// The name that this pond's unfinished game is saved under. old_saves.tests pins these.
 pub fn Outing.game_name(self) -> Text? {
   // A challenge has one game, however its link is written.
   if @place is :challenge(_) { return "challenge/{code_of((try @puzzle).recipe)}" }
@@ -169,7 +169,7 @@ pub fn Place.next(self, progress: Progress) -> Place? {
 }
 
 // The name that this pond's stars are saved under, if they're saved. Browsers hold these names
-// already, so one that changes loses its stars. saving.tests pins them.
+// already, so one that changes loses its stars. old_saves.tests pins them.
 pub fn Place.record_name(self) -> Text? {
   claim if result is not none { self is :lesson(_) | :flood(_) | :daily(_) }
 

@@ -2,7 +2,7 @@
 // spot mustn't cost anything.
 import random { Rng }
 import test_tabs { BrowserTab, css, open_blank_tab, role, wait }
-import ./playing { charms_cast }
+import ./helpers/playing { charms_cast }
 
 with test_tabs
 

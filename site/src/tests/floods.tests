@@ -1,7 +1,7 @@
 // Playing a flood.
 import test_tabs { css, open_blank_tab, open_tab, role }
-import ./looking { pond_drawing, poster_drawing }
-import ./playing { charms_cast, follow_hints }
+import ./helpers/canvases { pond_drawing, poster_drawing }
+import ./helpers/playing { charms_cast, follow_hints }
 
 with test_tabs
 

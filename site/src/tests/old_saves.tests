@@ -1,8 +1,8 @@
 // What players' browsers already hold. These texts are written out as the page has saved them, and
 // mustn't be changed to suit the code: if one is no longer read, someone has lost their work.
 import test_tabs { BrowserTab, css, open_blank_tab, role }
-import ./looking { pond_drawing }
-import ./playing { cast, charms_cast }
+import ./helpers/canvases { pond_drawing }
+import ./helpers/playing { cast, charms_cast }
 
 with test_tabs
 

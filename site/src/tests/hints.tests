@@ -1,6 +1,6 @@
 import test_tabs { css, open_tab, role, wait }
-import ./playing { cast, charms_cast, follow_hints }
-import ./rules/charm { Syllable }
+import ../rules/charm { Syllable }
+import ./helpers/playing { cast, charms_cast, follow_hints }
 
 with test_tabs
 

@@ -1,10 +1,10 @@
 // Whenever Cast can be pressed, the forecast is of the spell that it will cast.
 import random { Rng }
 import test_tabs { BrowserTab, css, open_tab }
-import ./looking { pond_drawing_now, ring_drawing }
-import ./playing { duck_counts, tally }
-import ./rules/charm { straight }
-import ./state/keys { key_for }
+import ../rules/charm { straight }
+import ../state/keys { key_for }
+import ./helpers/canvases { pond_drawing_now, ring_drawing }
+import ./helpers/playing { duck_counts, tally }
 
 with test_tabs
 

@@ -1,7 +1,7 @@
 // The steps that a player takes, for the page tests.
 import test_tabs { BrowserTab, css }
-import ./rules/charm { Change, Syllable }
-import ./state/keys { key_for }
+import ../../rules/charm { Change, Syllable }
+import ../../state/keys { key_for }
 
 // `place` counts from 1, as it does on the page.
 pub fn pick(tab: BrowserTab, place: Int, syllable: Syllable) {

@@ -1,5 +1,5 @@
 import test_tabs { css, open_blank_tab, open_tab, role }
-import ./playing { cast, follow_hints }
+import ./helpers/playing { cast, follow_hints }
 
 with test_tabs
 

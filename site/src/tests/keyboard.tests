@@ -1,5 +1,5 @@
 import test_tabs { css, open_blank_tab, open_tab, role, wait }
-import ./playing { cast, charms_cast }
+import ./helpers/playing { cast, charms_cast }
 
 with test_tabs
 

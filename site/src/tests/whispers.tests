@@ -1,6 +1,6 @@
 // A whisper changes the workshop's charm, and nothing else.
 import test_tabs { BrowserTab, css, open_tab, role }
-import ./playing { cast, charms_cast, pick, whisper }
+import ./helpers/playing { cast, charms_cast, pick, whisper }
 
 with test_tabs
 

@@ -1,10 +1,10 @@
 // Whatever someone does in the workshop, what they've made there isn't lost.
 import random { Rng }
 import test_tabs { BrowserTab, css, open_blank_tab, open_tab }
-import ./playing { charms_cast, choose_pond }
-import ./rules/arranging { Piece }
-import ./rules/charm { Syllable }
-import ./state/keys { key_for }
+import ../rules/arranging { Piece }
+import ../rules/charm { Syllable }
+import ../state/keys { key_for }
+import ./helpers/playing { cast, charms_cast, choose_pond }
 
 with test_tabs
 

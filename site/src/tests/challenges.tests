@@ -1,6 +1,6 @@
 // A challenge's link gives the sender's puzzle, or is refused.
 import test_tabs { BrowserTab, css, open_tab }
-import ./playing { cast, charms_cast }
+import ./helpers/playing { cast, charms_cast }
 
 with test_tabs
 

@@ -1,8 +1,8 @@
 import test_tabs { css, open_tab, role, wait }
-import ./lessons/book { lessons }
-import ./looking { pond_drawing, poster_drawing }
-import ./playing { cast, charms_cast, pick }
-import ./rules/charm { Syllable }
+import ../lessons/book { lessons }
+import ../rules/charm { Syllable }
+import ./helpers/canvases { pond_drawing, poster_drawing }
+import ./helpers/playing { cast, charms_cast, pick }
 
 with test_tabs
 

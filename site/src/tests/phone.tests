@@ -1,5 +1,5 @@
 import test_tabs { BrowserTab, css, open_blank_tab, wait }
-import ./playing { charms_cast, tally }
+import ./helpers/playing { charms_cast, tally }
 
 with test_tabs
 

@@ -2,12 +2,12 @@
 import random { Rng }
 import test_tabs { BrowserTab, css, open_blank_tab, open_tab, role, wait }
 import time
-import ./floods/flood { Flood, Grade }
-import ./floods/puzzles { flood_puzzle }
-import ./game { Game }
-import ./outing { Outing, Place }
-import ./playing { cast, cast_by_keys, charms_cast, choose_pond }
-import ./rules/charm { Change, spelling }
+import ../floods/flood { Flood, Grade }
+import ../floods/puzzles { flood_puzzle }
+import ../game { Game }
+import ../outing { Outing, Place }
+import ../rules/charm { Change, spelling }
+import ./helpers/playing { cast, cast_by_keys, charms_cast, choose_pond }
 
 with test_tabs
 

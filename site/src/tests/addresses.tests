@@ -4,11 +4,11 @@ import codec
 import sha256
 import test_tabs { open_tab }
 import time
-import ./floods/flood { Grade }
-import ./looking { poster_drawing }
-import ./outing { Outing, Place }
-import ./rules/charm { spelling }
-import ./rules/code { code_of }
+import ../floods/flood { Grade }
+import ../outing { Outing, Place }
+import ../rules/charm { spelling }
+import ../rules/code { code_of }
+import ./helpers/canvases { poster_drawing }
 
 // All of a place's puzzle: the syllables on offer, and then the code of its recipe.
 fn puzzle_at(place: Place) -> Text {

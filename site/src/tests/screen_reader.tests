@@ -1,8 +1,8 @@
 // What a screen reader is told of the pond itself.
 import random
 import test_tabs { BrowserTab, css, open_tab }
-import ./looking { poster_drawing }
-import ./playing { cast, choose_pond }
+import ./helpers/canvases { poster_drawing }
+import ./helpers/playing { cast, choose_pond }
 
 with test_tabs
 

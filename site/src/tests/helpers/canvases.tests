@@ -1,8 +1,8 @@
 // Reads the canvases back, pixel by pixel, as drawings with their rows separated by spaces.
 import test_tabs { BrowserTab, TestColor, css, wait }
-import ./paint/layout { Layout }
-import ./rules/squares { Square }
-import ./state/motion { cast_length }
+import ../../paint/layout { Layout }
+import ../../rules/squares { Square }
+import ../../state/motion { cast_length }
 
 // `D` is a duck, `@` is a duck on a lily pad, `o` is an empty pad, `#` is a rock and `.` is water.
 // In a forecast, `g` is a duck that's to come, and `x` is where copies won't survive.

@@ -1,8 +1,8 @@
 import test_tabs { BrowserTab, css, open_tab, role, wait }
-import ./looking { pond_drawing, poster_drawing }
-import ./paint/layout { Layout }
-import ./playing { cast, charms_cast, choose_pond, pick, tally }
-import ./rules/squares { Square }
+import ../paint/layout { Layout }
+import ../rules/squares { Square }
+import ./helpers/canvases { pond_drawing, poster_drawing }
+import ./helpers/playing { cast, charms_cast, choose_pond, pick, tally }
 
 with test_tabs
 

@@ -1,9 +1,9 @@
 // Finding a flood, or a game that was left, in "Ponds".
 import test_tabs { BrowserTab, css, open_blank_tab, open_tab, role }
-import ./floods/flood { Flood, Grade }
-import ./floods/puzzles { flood_puzzle }
-import ./outing { Outing }
-import ./playing { cast, cast_by_keys, charms_cast, follow_hints }
+import ../floods/flood { Flood, Grade }
+import ../floods/puzzles { flood_puzzle }
+import ../outing { Outing }
+import ./helpers/playing { cast, cast_by_keys, charms_cast, follow_hints }
 
 with test_tabs
 
