@@ -1,7 +1,8 @@
 import test_tabs { css, open_tab, wait }
 import ./rules/charm { Syllable }
 import ./tests/helpers/canvases { pond_drawing, pond_drawing_now, poster_drawing, ring_drawing }
-import ./tests/helpers/playing { cast, charms_cast, duck_counts, pick, tally }
+import ./tests/helpers/playing { cast, pick }
+import ./tests/helpers/reading { charms_cast, duck_counts, ducks, tally, wanted }
 
 with test_tabs
 
@@ -9,7 +10,7 @@ test "the page opens on one duck, with the wanted flock pictured and marked by l
   tab = open_tab("/")
   expect pond_drawing(tab, 5) == "..... ..... .oDo. ..... ....."
   expect poster_drawing(tab, 5) == "..... ..... .D.D. ..... ....."
-  expect tab.texts(css("figcaption")) == ["2 ducks in 1 spell"]
+  expect wanted(tab) == "2 ducks in 1 spell"
 }
 
 test "each cast copies the ducks, and is written in the spellbook" {
@@ -111,7 +112,7 @@ test "a huge flock is counted the same under the pond, in the spellbook and alou
   tab = open_tab("/?lesson=24")
   expect tally(tab) == "1 of 1 lily pad filled, 114 stray ducks"
   expect duck_counts(tab) == ["115 ducks"]
-  spoken = tab.name_of(css("#pond"))
+  spoken = ducks(tab)
   expect spoken.starts_with("The pond, with 115 ducks at row 1 column 3, row 1 column 4, ")
   expect spoken.ends_with(", row 13 column 12") and spoken.split(',').list().size == 1 + 115
 }

@@ -1,10 +1,9 @@
 // A challenge's link gives the sender's puzzle, or is refused.
-import test_tabs { BrowserTab, css, open_tab }
-import ./helpers/playing { cast, charms_cast }
+import test_tabs { BrowserTab, open_tab }
+import ./helpers/playing { cast, copy_code }
+import ./helpers/reading { charms_cast, wanted, was_refused }
 
 with test_tabs
-
-const warning = "That link doesn’t lead to a pond. Perhaps part of it is missing."
 
 fn workshop_with_seven_ducks() -> BrowserTab {
   tab = open_tab("/?workshop=open")
@@ -14,20 +13,14 @@ fn workshop_with_seven_ducks() -> BrowserTab {
   tab
 }
 
-fn copy_code(tab: BrowserTab) -> Text {
-  tab.click("Copy the link")
-  (_, code) = (tab.copied() else "").cut_text("?challenge=")
-  code else panic("a challenge's link was copied")
-}
-
-fn poster_for(tab: BrowserTab, code: Str) -> List<Text> {
+fn poster_for(tab: BrowserTab, code: Str) -> Text {
   tab.visit("/?challenge={code}")
-  tab.texts(css("figcaption"))
+  wanted(tab)
 }
 
 fn is_refused(tab: BrowserTab, code: Str) -> Bool {
   tab.visit("/?challenge={code}")
-  tab.is_visible("One Too Many") and tab.has_text(css(".toast"), warning)
+  was_refused(tab)
 }
 
 test "a copied link opens its puzzle, and every shorter beginning of its code is refused" {
@@ -36,7 +29,7 @@ test "a copied link opens its puzzle, and every shorter beginning of its code is
   code = copy_code(tab)
   tab.click("Try it yourself")
   expect tab.address() == "/?challenge={code}"
-  expect poster_for(tab, code) == ["7 ducks in 2 spells"]
+  expect poster_for(tab, code) == "7 ducks in 2 spells"
   for size in 0..code.size { expect is_refused(tab, code[..size]) }
 }
 
@@ -66,6 +59,6 @@ test "a challenge's new link and its old one have the same game" {
 
 test "links that were sent without a check open as they always have" {
   tab = open_tab("/")
-  expect poster_for(tab, "b..55.351.0718") == ["7 ducks in 2 spells"]
-  expect poster_for(tab, "b..55.351.07") == ["3 ducks in 1 spell"]
+  expect poster_for(tab, "b..55.351.0718") == "7 ducks in 2 spells"
+  expect poster_for(tab, "b..55.351.07") == "3 ducks in 1 spell"
 }

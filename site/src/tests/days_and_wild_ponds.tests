@@ -1,5 +1,6 @@
 import test_tabs { css, open_blank_tab, open_tab, role }
-import ./helpers/playing { cast, follow_hints }
+import ./helpers/playing { cast, choose_pond, follow_hints }
+import ./helpers/reading { wanted, was_refused }
 
 with test_tabs
 
@@ -9,8 +10,7 @@ test "the pond of the day goes by the player's own date, and keeps its stars" {
   // The test's clock says 09:00 UTC on March 1, which is still February in Honolulu.
   tab.set_time_zone("Pacific/Honolulu")
   tab.visit("/")
-  tab.click("Ponds")
-  tab.click(css(".title", text: "Pond of the Day"))
+  choose_pond(tab, "Pond of the Day")
   expect tab.texts(css("hgroup > *")) == ["2027-02-28", "Pond of the Day"]
   follow_hints(tab)
   tab.click("Ponds")
@@ -33,18 +33,18 @@ test "the next day brings another pond, with its stars still to be earned" {
 
 test "a wild pond is the same for anyone who has its address, and leads on to another" {
   (tab, friend) = (open_tab("/?wild=41"), open_tab("/?wild=41", browser: "friend"))
-  wanted = tab.name_of(css("#wanted"))
-  expect friend.name_of(css("#wanted")) == wanted
+  pictured = tab.name_of(css("#wanted"))
+  expect friend.name_of(css("#wanted")) == pictured
   follow_hints(tab)
   expect tab.is_visible(role(:img, "2 of 3 stars"))
   tab.click("Next pond")
-  expect tab.is_visible("Number 42") and tab.name_of(css("#wanted")) != wanted
+  expect tab.is_visible("Number 42") and tab.name_of(css("#wanted")) != pictured
 }
 
 test "a friend's challenge can be solved, and then offers more ponds" {
   tab = open_tab("/?challenge=5.21.22.345.1117")
   tab.set_reduced_motion(true)
-  expect tab.texts(css("figcaption")) == ["4 ducks in 2 spells"]
+  expect wanted(tab) == "4 ducks in 2 spells"
   cast(tab, 2, :noo)
   cast(tab, 2, :sop)
   tab.click("More ponds")
@@ -53,5 +53,5 @@ test "a friend's challenge can be solved, and then offers more ponds" {
 
 test "a challenge that's cut short, or has no ducks to show, is refused" {
   tab = open_tab(each("/?challenge=5.21.22.34", "/?challenge=5..22.34.13"))
-  expect tab.has_text(css(".toast"), "doesn’t lead to a pond") and tab.is_visible("One Too Many")
+  expect was_refused(tab)
 }

@@ -1,26 +1,27 @@
 // Playing a flood.
 import test_tabs { css, open_blank_tab, open_tab, role }
 import ./helpers/canvases { pond_drawing, poster_drawing }
-import ./helpers/playing { charms_cast, follow_hints }
+import ./helpers/playing { follow_hints }
+import ./helpers/reading { charms_cast, rocks, title, wanted, was_refused }
 
 with test_tabs
 
 test "a flood has its grade's size, flock and par, and is the same in another browser on another day" {
   set_time_limit(2m)
-  (name, title, side, fewest, par) = each(
+  (name, shown, side, fewest, par) = each(
     ("drizzle-1", "Drizzle 1", 7, 15, 2),
     ("downpour-50", "Downpour 50", 9, 30, 3),
     ("deluge-100", "Deluge 100", 11, 50, 4),
   )
 
   tab = open_tab("/?flood={name}")
-  expect tab.texts(css("hgroup h2")) == [title]
+  expect title(tab) == shown
   expect tab.has_text(css(".note"), "fewer ducks with every spell")
-  expect tab.texts(css(".stage .sr-only"))[0].starts_with("{side} by {side}, with ")
+  expect rocks(tab).starts_with("{side} by {side}, with ")
   (pond, poster) = (pond_drawing(tab, side), poster_drawing(tab, side))
-  wanted = poster.bytes.count(mark => mark == 'D')
-  expect pond.bytes.count(mark => mark is 'D' | '@') >= fewest and 1 <= wanted <= 5
-  expect tab.texts(css("figcaption")) == ["{wanted.with_noun("duck", "ducks")} in {par} spells"]
+  pictured = poster.bytes.count(mark => mark == 'D')
+  expect pond.bytes.count(mark => mark is 'D' | '@') >= fewest and 1 <= pictured <= 5
+  expect wanted(tab) == "{pictured.with_noun("duck", "ducks")} in {par} spells"
 
   // The test's clock says 09:00 UTC on March 1, which is still February in Honolulu.
   other = open_blank_tab(browser: "friend")
@@ -32,15 +33,11 @@ test "a flood has its grade's size, flock and par, and is the same in another br
 
 test "a flood's address with no such grade or number gets the warning" {
   tab = open_tab("/?flood={each("drizzle-0", "drizzle-101", "deluge", "storm-1", "")}")
-  expect tab.has_text(
-    css(".toast"),
-    "That link doesn’t lead to a pond. Perhaps part of it is missing.",
-  )
-  expect tab.is_visible("One Too Many")
+  expect was_refused(tab)
 }
 
 test "an address that also names another pond opens that one" {
-  (address, title) = each(
+  (address, shown) = each(
     ("lesson=2", "Four Square"),
     ("day=2027-01-09", "Pond of the Day"),
     ("wild=1", "A Wild Pond"),
@@ -48,7 +45,7 @@ test "an address that also names another pond opens that one" {
     ("workshop=open", "The Workshop"),
   )
 
-  expect open_tab("/?{address}&flood=drizzle-1").texts(css("hgroup h2")) == [title]
+  expect title(open_tab("/?{address}&flood=drizzle-1")) == shown
 }
 
 test "a flood's stars are saved beside the others, and aren't in the total at the top" {
@@ -69,7 +66,7 @@ test "Next pond leads to the grade's next flood that has no star, going round" {
     tab.visit("/?flood=drizzle-{solved}")
     follow_hints(tab)
     tab.click("Next pond")
-    expect tab.texts(css("hgroup h2")) == ["Drizzle {next}"]
+    expect title(tab) == "Drizzle {next}"
   }
 }
 

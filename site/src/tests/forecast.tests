@@ -4,7 +4,7 @@ import test_tabs { BrowserTab, css, open_tab }
 import ../rules/charm { straight }
 import ../state/keys { key_for }
 import ./helpers/canvases { pond_drawing_now, ring_drawing }
-import ./helpers/playing { duck_counts, tally }
+import ./helpers/reading { duck_counts, tally }
 
 with test_tabs
 
@@ -32,9 +32,9 @@ test "whatever the mouse and the keys did before a cast, it leaves the ducks tha
     while tab.is_disabled("Cast") or rng.chance(0.6) { dither(tab, edit rng) }
     (rings, sum) = (ring_drawing(tab, side), tally(tab))
     tab.press("f")
-    ducks = pond_drawing_now(tab, side).bytes.map(mark => mark is 'D' | '@')
-    expect rings.bytes.map(mark => mark == 'O') == ducks
+    landed = pond_drawing_now(tab, side).bytes.map(mark => mark is 'D' | '@')
+    expect rings.bytes.map(mark => mark == 'O') == landed
     expect sum.ends_with("= {duck_counts(tab).last() else panic("a spell was cast")}")
-    if tab.is_visible("Just enough ducks!") or not ducks.has(true) { tab.press("r") }
+    if tab.is_visible("Just enough ducks!") or not landed.has(true) { tab.press("r") }
   }
 }

@@ -1,6 +1,7 @@
 import test_tabs { css, open_tab, role, wait }
 import ../rules/charm { Syllable }
-import ./helpers/playing { cast, charms_cast, follow_hints }
+import ./helpers/playing { cast, follow_hints }
+import ./helpers/reading { charms_cast }
 
 with test_tabs
 

@@ -3,11 +3,11 @@ import random { Rng }
 import test_tabs { BrowserTab, css, open_blank_tab, open_tab, role, wait }
 import time
 import ../floods/flood { Flood, Grade }
-import ../floods/puzzles { flood_puzzle }
 import ../game { Game }
 import ../outing { Outing, Place }
 import ../rules/charm { Change, spelling }
-import ./helpers/playing { cast, cast_by_keys, charms_cast, choose_pond }
+import ./helpers/playing { cast, cast_by_keys, choose_grade, choose_pond, press_keys, solution }
+import ./helpers/reading { begun, charms_cast, ducks }
 
 with test_tabs
 
@@ -17,7 +17,7 @@ test "a reload keeps the spells and the hint, until the pond is left solved" {
   tab.click("Cast")
   tab.reload()
   expect charms_cast(tab) == ["wad-quack", "noo-quack"]
-  expect tab.name_of(css("#pond")) == "The pond, with 2 ducks at row 2 column 3, row 3 column 3"
+  expect ducks(tab) == "The pond, with 2 ducks at row 2 column 3, row 3 column 3"
   cast(tab, 1, :eek)
   wait(2s)
   expect tab.is_visible(role(:img, "2 of 3 stars")) and tab.is_visible("With a hint")
@@ -50,9 +50,9 @@ test "a game outlasts visits to other ponds, and Undo still reaches its start" {
   tab.visit("/?wild=1")
   choose_pond(tab, "The Workshop")
   choose_pond(tab, "Mind the Rock")
-  expect tab.name_of(css("#pond")) == "The pond, with 2 ducks at row 3 column 2, row 3 column 4"
+  expect ducks(tab) == "The pond, with 2 ducks at row 3 column 2, row 3 column 4"
   tab.click("Undo")
-  expect tab.name_of(css("#pond")) == "The pond, with 1 duck at row 3 column 3"
+  expect ducks(tab) == "The pond, with 1 duck at row 3 column 3"
   expect tab.is_disabled("Undo")
 }
 
@@ -84,8 +84,7 @@ fn make(tab: BrowserTab, edit game: Game, move: Move) {
     }
     :win => {
       make(tab, edit game, :restart)
-      recipe = game.outing.puzzle?.recipe.changes() else panic("there's a puzzle")
-      for change in recipe { make(tab, edit game, :say(change)) }
+      for change in solution(game.outing.place) { make(tab, edit game, :say(change)) }
     }
   }
 }
@@ -194,8 +193,7 @@ test "the game that was played longest ago makes way for the 51st" {
   tab.set_frame_rate(2)
   for number in 1..=51 {
     tab.visit("/?wild={number}")
-    recipe = Outing.to(:wild(number))?.puzzle?.recipe else panic("there's a puzzle")
-    cast_by_keys(tab, recipe.changes()[0])
+    cast_by_keys(tab, solution(:wild(number))[0])
   }
 
   tab.visit("/?wild=1")
@@ -209,7 +207,7 @@ fn open_after_fifty_floods(play: fn(BrowserTab, Flood)) -> BrowserTab {
   tab = open_tab("/?lesson=2")
   tab.set_reduced_motion(true)
   tab.set_frame_rate(2)
-  for key in ["h", "f"] { tab.press(key) }
+  press_keys(tab, "h f")
   for flood in Grade.drizzle.floods()[..50] {
     tab.visit("/?flood={flood.name()}")
     play(tab, flood)
@@ -222,14 +220,12 @@ fn open_after_fifty_floods(play: fn(BrowserTab, Flood)) -> BrowserTab {
 test "50 games whose only spell was undone push no other out" {
   set_time_limit(4m)
   tab = open_after_fifty_floods((player, flood) => {
-    cast_by_keys(player, flood_puzzle(flood).recipe.changes()[0])
+    cast_by_keys(player, solution(:flood(flood))[0])
     player.click("Undo")
   })
 
   expect charms_cast(tab) == ["wad-quack", "noo-quack"]
-  tab.click("Ponds")
-  expect tab.texts(css("a:has(.begun) .title")) == ["Four Square"]
-  tab.click("Close")
+  expect begun(tab) == ["Four Square"]
   cast(tab, 1, :eek)
   expect tab.is_visible("With a hint")
 }
@@ -239,7 +235,7 @@ test "50 games that have only a hint do push the oldest out" {
   tab = open_after_fifty_floods((player, _) => player.press("h"))
   expect charms_cast(tab) == ["wad-quack"]
   tab.click("Ponds")
-  tab.click(css("#grade-drizzle"))
+  choose_grade(tab, :drizzle)
   expect tab.count(css(".floods .begun")) == 50
 }
 
@@ -265,8 +261,8 @@ fn is_kept(tab: BrowserTab, name: Str) -> Bool {
 test "a cast, Undo, Restart or another hint is playing, and opening a pond or picking isn't" {
   set_time_limit(2m)
   tab = open_with_fifty_games("/?lesson=2")
-  keys = each("af", "u", "r", "h", "a")
-  for key in keys.chars { tab.press("{key}") }
+  keys = each("a f", "u", "r", "h", "a")
+  press_keys(tab, keys)
   choose_pond(tab, "Mind the Rock")
   cast(tab, 2, :noo)
   was_played = keys != "a"

@@ -1,15 +1,16 @@
 import test_tabs { css, open_blank_tab, open_tab, role, wait }
-import ./helpers/playing { cast, charms_cast }
+import ./helpers/playing { cast, press_keys }
+import ./helpers/reading { charms_cast, ducks }
 
 with test_tabs
 
 test "a lesson can be solved with the keys alone" {
   tab = open_tab("/?lesson=7")
-  for key in ["2", "d", "f", "3", "x", "f"] { tab.press(key) }
+  press_keys(tab, "2 d f 3 x f")
   expect charms_cast(tab) == ["wad-quack-noo", "wad-eek-noo", "wad-eek-sop"]
 
   // Nothing more can be cast on a solved pond.
-  for key in ["1", "s", "f", "h"] { tab.press(key) }
+  press_keys(tab, "1 s f h")
   wait(2s)
   expect charms_cast(tab).size == 3 and tab.is_visible(role(:img, "3 of 3 stars"))
   tab.press("enter")
@@ -18,7 +19,7 @@ test "a lesson can be solved with the keys alone" {
 
 test "keys for a syllable or a place that this pond doesn't have do nothing" {
   tab = open_tab("/")
-  for key in ["u", "5", "q", "f"] { tab.press(key) }
+  press_keys(tab, "u 5 q f")
   expect charms_cast(tab) == ["quack-eek"] and tab.is_disabled("Cast")
   expect tab.attribute(css(".tile:first-child"), "aria-pressed") == "true"
 }
@@ -28,10 +29,9 @@ test "the keys still work after a button has disabled itself" {
   cast(tab, 2, :noo)
   expect tab.is_focused("Syllable 2: noo")
   tab.click("Undo")
-  for key in ["d", "f", "x", "f", "w", "f", "u", "ctrl+z"] { tab.press(key) }
+  press_keys(tab, "d f x f w f u ctrl+z")
   expect charms_cast(tab) == ["wad-quack", "wad-eek"]
-  tab.press("r")
-  tab.press("h")
+  press_keys(tab, "r h")
   expect charms_cast(tab) == ["wad-quack"] and tab.is_enabled("Cast")
 }
 
@@ -39,7 +39,7 @@ test "the help dialog keeps the keys from the game" {
   tab = open_tab("/")
   tab.click("How to play")
   expect tab.is_visible("Pairs vanish")
-  for key in ["a", "f", "escape"] { tab.press(key) }
+  press_keys(tab, "a f escape")
   expect not tab.is_visible("Pairs vanish") and charms_cast(tab) == ["quack-eek"]
 }
 
@@ -61,10 +61,9 @@ test "each syllable's key, spoken direction and copy all go the same way" {
     opening = if key == "s" { "330" } else { "334" }
     tab.store(:local, "too-many-ducks.workshop", "\"b..55.{opening}.\"")
     tab.visit("/?workshop=open")
-    tab.press("3")
-    tab.press(key)
+    press_keys(tab, "3 {key}")
     expect tab.attribute("Say {label}", "aria-pressed") == "true"
     tab.press("f")
-    expect tab.name_of(css("#pond")) == "The pond, with 1 duck at {square}"
+    expect ducks(tab) == "The pond, with 1 duck at {square}"
   }
 }

@@ -2,7 +2,8 @@
 // mustn't be changed to suit the code: if one is no longer read, someone has lost their work.
 import test_tabs { BrowserTab, css, open_blank_tab, role }
 import ./helpers/canvases { pond_drawing }
-import ./helpers/playing { cast, charms_cast }
+import ./helpers/playing { cast }
+import ./helpers/reading { charms_cast }
 
 with test_tabs
 

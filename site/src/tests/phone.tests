@@ -1,18 +1,13 @@
-import test_tabs { BrowserTab, css, open_blank_tab, wait }
-import ./helpers/playing { charms_cast, tally }
+import test_tabs { css, wait }
+import ./helpers/opening { Screen, open_on }
+import ./helpers/reading { charms_cast, tally }
 
 with test_tabs
 
-fn open_phone(address: Str) -> BrowserTab {
-  tab = open_blank_tab()
-  tab.add_touch_screen()
-  tab.resize(360, 680)
-  tab.visit(address)
-  tab
-}
+const phone = Screen { width: 360, height: 680, is_touch: true }
 
 test "the pond and the whole charm fit a phone's screen together" {
-  tab = open_phone(each("/?lesson=1", "/?lesson=24", "/?flood=deluge-100", "/?workshop=open"))
+  tab = open_on(phone, each("/?lesson=1", "/?lesson=24", "/?flood=deluge-100", "/?workshop=open"))
   tab.tap("Say eek, right")
   expect not tab.overflows_horizontally(css("html"))
   (pond, charm) = (tab.bounding_box(css("#pond")), tab.bounding_box(css(".charm")))
@@ -20,7 +15,7 @@ test "the pond and the whole charm fit a phone's screen together" {
 }
 
 test "a finger can place a duck and cast, and leaves no forecast behind" {
-  tab = open_phone("/?workshop=open")
+  tab = open_on(phone, "/?workshop=open")
   tab.finger_down(css(".placer"), 100.0, 100.0)
   tab.finger_up()
   expect tally(tab) == "2 ducks"
@@ -31,7 +26,7 @@ test "a finger can place a duck and cast, and leaves no forecast behind" {
 }
 
 test "Whisper fits beside the syllables on a phone, and a finger can press it" {
-  tab = open_phone("/?workshop=open")
+  tab = open_on(phone, "/?workshop=open")
   width = each(360, 390)
   tab.resize(width, 680)
   tab.tap("Say sop, down")
@@ -44,7 +39,7 @@ test "Whisper fits beside the syllables on a phone, and a finger can press it" {
 }
 
 test "Ponds, and a grade's floods, fit a phone with no sideways scrolling" {
-  tab = open_phone("/?flood=downpour-100")
+  tab = open_on(phone, "/?flood=downpour-100")
   tab.resize(each(360, 390), 680)
   tab.tap("Ponds")
   for shown in [".grades", ".floods"] {

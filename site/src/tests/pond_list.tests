@@ -1,13 +1,12 @@
 // Finding a flood, or a game that was left, in "Ponds".
 import test_tabs { BrowserTab, css, open_blank_tab, open_tab, role }
 import ../floods/flood { Flood, Grade }
-import ../floods/puzzles { flood_puzzle }
-import ../outing { Outing }
-import ./helpers/playing { cast, cast_by_keys, charms_cast, follow_hints }
+import ./helpers/playing {
+  cast, cast_all, cast_by_keys, choose_grade, follow_hints, press_keys, solution,
+}
+import ./helpers/reading { begun, charms_cast, title }
 
 with test_tabs
-
-fn choose_grade(tab: BrowserTab, grade: Grade) { tab.click(css("#grade-{grade.name}")) }
 
 // What "Ponds" says of each grade. This opens it, and closes it again.
 fn standings(tab: BrowserTab) -> List<Text> {
@@ -15,15 +14,6 @@ fn standings(tab: BrowserTab) -> List<Text> {
   said = Grade.all.map(grade => tab.texts(css("#grade-{grade.name} .standing")).join(""))
   tab.click("Close")
   said
-}
-
-// The begun ponds' titles. This opens "Ponds", and closes it again.
-fn begun(tab: BrowserTab, grade: Grade? = none) -> List<Text> {
-  tab.click("Ponds")
-  if grade is some(chosen) { choose_grade(tab, chosen) }
-  titles = tab.texts(css("a:has(.begun) :is(.title, .floods b)"))
-  tab.click("Close")
-  titles
 }
 
 // The floods that the grades' "Play on" links lead to. This opens "Ponds", and closes it again.
@@ -39,12 +29,6 @@ fn play_on(tab: BrowserTab) -> List<Text> {
   names
 }
 
-fn cast_recipe(tab: BrowserTab, flood: Flood, spells: Int) {
-  for change in flood_puzzle(flood).recipe.changes()[..spells] {
-    cast(tab, change.slot + 1, change.syllable)
-  }
-}
-
 test "a grade shows how many floods are solved, and the best stars of each" {
   set_time_limit(2m)
   tab = open_tab("/?flood=deluge-1")
@@ -57,7 +41,7 @@ test "a grade shows how many floods are solved, and the best stars of each" {
 
   expect tab.is_visible(role(:img, "0 stars from lessons"))
   tab.reload()
-  cast_recipe(tab, Flood { grade: :deluge, number: 1 }, 4)
+  cast_all(tab, solution(:flood(Flood { grade: :deluge, number: 1 })))
   expect standings(tab)[2] == "Par 4, 1 of 100 solved, 3 stars"
   tab.reload()
   follow_hints(tab)
@@ -80,7 +64,7 @@ test "choosing a grade shows its hundred floods with their stars, and there's a 
   expect tab.count(css(".floods a")) == 0 and tab.count(css(".lessons a")) == 24
   choose_grade(tab, :deluge)
   tab.click(css(".floods a:nth-child(37)"))
-  expect tab.texts(css("hgroup h2")) == ["Deluge 37"] and not tab.is_visible(role(:dialog))
+  expect title(tab) == "Deluge 37" and not tab.is_visible(role(:dialog))
 }
 
 test "the keys alone reach a flood, and the focus is never lost on the way" {
@@ -96,18 +80,18 @@ test "the keys alone reach a flood, and the focus is never lost on the way" {
   expect tab.is_focused("All ponds")
   tab.press("enter")
   expect tab.is_focused(css("#grade-drizzle"))
-  for key in ["enter", "tab", "tab", "enter"] { tab.press(key) }
-  expect tab.texts(css("hgroup h2")) == ["Drizzle 2"]
+  press_keys(tab, "enter tab tab enter")
+  expect title(tab) == "Drizzle 2"
 }
 
 test "a lesson, the Pond of the Day and a flood are begun by a spell or a hint, and say so" {
   set_time_limit(2m)
-  keys = each("h", "hf")
+  keys = each("h", "h f")
   tab = open_tab("/")
   expect begun(tab).is_empty()
   for address in ["lesson=13", "day=2027-03-01", "flood=deluge-7"] {
     tab.visit("/?{address}")
-    for key in keys.chars { tab.press("{key}") }
+    press_keys(tab, keys)
   }
 
   expect begun(tab) == ["Pond of the Day", "Mind the Rock"]
@@ -161,7 +145,7 @@ test "Play on leads to the begun flood that was played most recently" {
   expect play_on(tab) == ["drizzle-1", "downpour-1", "deluge-1"]
   for flood in [Flood { grade: :downpour, number: 7 }, Flood { grade: :downpour, number: 3 }] {
     tab.visit("/?flood={flood.name()}")
-    cast_recipe(tab, flood, 1)
+    cast_all(tab, solution(:flood(flood))[..1])
   }
 
   tab.visit("/?flood=downpour-9")
@@ -170,7 +154,7 @@ test "Play on leads to the begun flood that was played most recently" {
 
   tab.click("Ponds")
   tab.click("Play on: Downpour 3")
-  expect tab.texts(css("hgroup h2")) == ["Downpour 3"] and not tab.is_visible(role(:dialog))
+  expect title(tab) == "Downpour 3" and not tab.is_visible(role(:dialog))
   tab.click("Undo")
   expect begun(tab, :downpour) == ["Downpour 7"]
   expect play_on(tab) == ["drizzle-1", "downpour-7", "deluge-1"]
@@ -185,12 +169,11 @@ test "a flood that has made way for 50 later games isn't begun" {
   set_time_limit(4m)
   tab = open_tab("/?flood=drizzle-5")
   tab.set_frame_rate(2)
-  cast_recipe(tab, Flood { grade: :drizzle, number: 5 }, 1)
+  cast_all(tab, solution(:flood(Flood { grade: :drizzle, number: 5 }))[..1])
   for number in 1..=50 {
     tab.visit("/?wild={number}")
     if number == 50 { expect play_on(tab)[0] == "drizzle-5" }
-    recipe = Outing.to(:wild(number))?.puzzle?.recipe else panic("there's a puzzle")
-    cast_by_keys(tab, recipe.changes()[0])
+    cast_by_keys(tab, solution(:wild(number))[0])
   }
 
   expect begun(tab, :drizzle).is_empty() and play_on(tab)[0] == "drizzle-1"
@@ -216,7 +199,7 @@ test "once a grade is all solved, a win offers more ponds, and Play on leads to 
   expect standings(tab)[0] == "Par 2, 100 of 100 solved, 298 stars"
   tab.click("Ponds")
   tab.click("Play on: Drizzle 40")
-  cast_recipe(tab, Flood { grade: :drizzle, number: 40 }, 2)
+  cast_all(tab, solution(:flood(Flood { grade: :drizzle, number: 40 })))
   expect tab.is_visible("More ponds") and not tab.is_visible("Next pond")
   expect standings(tab)[0] == "Par 2, 100 of 100 solved, 299 stars"
   expect play_on(tab)[0] == "drizzle-60"
@@ -228,6 +211,6 @@ test "Play on opens the flood that's just been solved at its start, with no hint
   tab.click("More ponds")
   tab.click("Play on: Drizzle 40")
   expect charms_cast(tab).size == 1
-  cast_recipe(tab, Flood { grade: :drizzle, number: 40 }, 2)
+  cast_all(tab, solution(:flood(Flood { grade: :drizzle, number: 40 })))
   expect tab.is_visible(role(:img, "3 of 3 stars"))
 }

@@ -4,7 +4,8 @@ import test_tabs { BrowserTab, css, open_blank_tab, open_tab }
 import ../rules/arranging { Piece }
 import ../rules/charm { Syllable }
 import ../state/keys { key_for }
-import ./helpers/playing { cast, charms_cast, choose_pond }
+import ./helpers/playing { cast, choose_pond, press_keys, steer }
+import ./helpers/reading { charms_cast, ducks }
 
 with test_tabs
 
@@ -38,13 +39,10 @@ fn make(tab: BrowserTab, move: Move) {
       // The cursor starts from the middle again once the focus has left the pond.
       tab.focus(css(".placer"))
       tab.click(if piece == :duck { "Ducks" } else { "Rocks" })
-      for _ in 0..=reach { tab.press_in(css(".placer"), "right") }
+      steer(tab, "right ".repeat(reach + 1))
       tab.press("space")
     }
-    :cast(syllable) => {
-      tab.press(key_for(syllable))
-      tab.press("f")
-    }
+    :cast(syllable) => press_keys(tab, "{key_for(syllable)} f")
     :undo => tab.press("u")
     :restart => tab.press("r")
     :resize(side) => if can_arrange { tab.click("{side}") }
@@ -55,7 +53,7 @@ fn make(tab: BrowserTab, move: Move) {
 
 // The ducks and spells that are shown, and the saved code, which has the rocks and the size too.
 fn work(tab: BrowserTab) -> (Text, List<Text>, Text?) {
-  (tab.name_of(css("#pond")), charms_cast(tab), tab.stored(:local, "too-many-ducks.workshop"))
+  (ducks(tab), charms_cast(tab), tab.stored(:local, "too-many-ducks.workshop"))
 }
 
 test "moves that are spread over two tabs leave the same work as they do in one" {
@@ -64,14 +62,14 @@ test "moves that are spread over two tabs leave the same work as they do in one"
   tabs = [open_tab("/?workshop=open"), open_tab("/?workshop=open")]
   alone = open_tab("/?workshop=open", browser: "alone")
   at_lesson = open_tab("/?lesson=4")
-  lesson = at_lesson.name_of(css("#pond"))
+  lesson = ducks(at_lesson)
   for move in drawn_moves(edit rng) {
     make(tabs[rng.below(2)], move)
     make(alone, move)
     for tab in tabs { expect work(tab) == work(alone) }
   }
 
-  expect at_lesson.name_of(css("#pond")) == lesson
+  expect ducks(at_lesson) == lesson
   expect work(open_tab("/?workshop=open")) == work(alone)
 }
 
@@ -102,7 +100,7 @@ test "putting a pond back can't erase what another tab has made since" {
   expect one.is_disabled("Put it back")
   make(one, :clear)
   one.click("Put it back")
-  expect other.name_of(css("#pond")) == "The pond, with 2 ducks at row 6 column 6, row 6 column 8"
+  expect ducks(other) == "The pond, with 2 ducks at row 6 column 6, row 6 column 8"
 }
 
 test "whichever pond came before, only the workshop's own work can be put back" {
@@ -117,7 +115,7 @@ test "whichever pond came before, only the workshop's own work can be put back" 
   for address in ["lesson=13", "day=2027-03-01", "wild=1", "challenge=5.21.22.345.1117"] {
     tab.visit("/?{address}")
     tab.store(:local, "too-many-ducks.workshop", saved)
-    for key in ["h", "f"] { tab.press(key) }
+    press_keys(tab, "h f")
     choose_pond(tab, "The Workshop")
     expect tab.is_disabled("Put it back")
     make(tab, :resize(7))

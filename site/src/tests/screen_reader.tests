@@ -1,41 +1,38 @@
 // What a screen reader is told of the pond itself.
 import random
-import test_tabs { BrowserTab, css, open_tab }
+import test_tabs { css, open_tab }
 import ./helpers/canvases { poster_drawing }
-import ./helpers/playing { cast, choose_pond }
+import ./helpers/playing { cast, choose_pond, steer }
+import ./helpers/reading { ducks, rocks }
 
 with test_tabs
 
 const unseen = ".stage .sr-only"
 
-fn spoken(tab: BrowserTab) -> List<Text> { tab.texts(css(unseen)) }
-
 test "a screen reader is told each pond's size and rocks" {
   tab = open_tab("/?lesson=2")
-  expect spoken(tab) == ["5 by 5, with no rocks"]
+  expect rocks(tab) == "5 by 5, with no rocks"
   choose_pond(tab, "Mind the Rock")
-  expect spoken(tab) == ["5 by 5, with 1 rock at row 2 column 3"]
+  expect rocks(tab) == "5 by 5, with 1 rock at row 2 column 3"
   choose_pond(tab, "Taking Wing")
-  expect spoken(tab)
-    == ["7 by 7, with 4 rocks at row 3 column 3, row 3 column 5, row 5 column 3, row 5 column 5"]
+  expect rocks(tab)
+    == "7 by 7, with 4 rocks at row 3 column 3, row 3 column 5, row 5 column 3, row 5 column 5"
 
   choose_pond(tab, "The Workshop")
-  expect spoken(tab) == ["11 by 11, with no rocks"]
+  expect rocks(tab) == "11 by 11, with no rocks"
   tab.click("7")
   tab.click("Rocks")
-  for key in ["up", "up", "up", "up", "left", "left", "left", "space"] {
-    tab.press_in(css(".placer"), key)
-  }
+  steer(tab, "up up up up left left left space")
 
-  expect spoken(tab) == ["7 by 7, with 1 rock at row 1 column 1"]
+  expect rocks(tab) == "7 by 7, with 1 rock at row 1 column 1"
 }
 
 test "the rocks aren't announced again after a cast, and take no room on the screen" {
   tab = open_tab("/?lesson=13")
   cast(tab, 2, :noo)
-  expect spoken(tab) == ["5 by 5, with 1 rock at row 2 column 3"]
+  expect rocks(tab) == "5 by 5, with 1 rock at row 2 column 3"
   expect tab.count(css("{unseen}:is([role], [aria-live], [role] *, [aria-live] *)")) == 0
-  expect not tab.name_of(css("#pond")).contains("rock")
+  expect not ducks(tab).contains("rock")
   box = tab.bounding_box(css(unseen))
   expect box.width <= 1.0 and box.height <= 1.0
 }
@@ -48,14 +45,14 @@ test "on each kind of pond, the rocks that are spoken are the ones that are draw
   for _ in 0..4 { ponds.push(("wild={rng.between(1, 999_999)}", 9)) }
   for (address, side) in ponds {
     tab.visit("/?{address}")
-    var rocks = List<Text>()
+    var drawn = List<Text>()
     for y, row in poster_drawing(tab, side).split(' ').list() {
       for x, mark in row.bytes {
-        if mark == '#' { rocks.push("row {y + 1} column {x + 1}") }
+        if mark == '#' { drawn.push("row {y + 1} column {x + 1}") }
       }
     }
 
-    places = if rocks.is_empty() { "no rocks" } else { "{rocks.size} rocks at {rocks.join(", ")}" }
-    expect spoken(tab) == ["{side} by {side}, with {places}"]
+    places = if drawn.is_empty() { "no rocks" } else { "{drawn.size} rocks at {drawn.join(", ")}" }
+    expect rocks(tab) == "{side} by {side}, with {places}"
   }
 }

@@ -1,26 +1,18 @@
 // "Next pond" and a winning Cast put other controls under the finger, and a second tap on the same
 // spot mustn't cost anything.
 import random { Rng }
-import test_tabs { BrowserTab, css, open_blank_tab, role, wait }
-import ./helpers/playing { charms_cast }
+import test_tabs { BrowserTab, css, role, wait }
+import ./helpers/opening { Screen, open_on }
+import ./helpers/playing { press_keys }
+import ./helpers/reading { charms_cast }
 
 with test_tabs
 
+const phone = Screen { width: 390, height: 844, is_still: true }
+const desktop = Screen { width: 1280, height: 800, is_still: true }
+
 // A point of the window, and whether it's pressed by a finger or by the mouse.
 data Spot { x: F64, y: F64, is_touched: Bool }
-
-fn open_at_size(address: Str, width: Int, height: Int) -> BrowserTab {
-  tab = open_blank_tab()
-  tab.resize(width, height)
-  tab.set_reduced_motion(true)
-  tab.set_frame_rate(4)
-  tab.visit(address)
-  tab
-}
-
-fn press_keys(tab: BrowserTab, keys: Str) {
-  for key in keys.chars { tab.press("{key}") }
-}
 
 // `across` runs from 0 at the target's left end to 1 at its right.
 fn spot_on(tab: BrowserTab, target: Str, across: F64, is_touched: Bool) -> Spot {
@@ -43,8 +35,8 @@ fn press_at(tab: BrowserTab, spot: Spot) {
 
 // Wins lesson 1 on a phone, and taps the end of "Next pond" that lesson 2's Hint will be under.
 fn tap_next_pond() -> (BrowserTab, Spot) {
-  tab = open_at_size("/?lesson=1", 390, 844)
-  press_keys(tab, "1af")
+  tab = open_on(phone, "/?lesson=1")
+  press_keys(tab, "1 a f")
   spot = spot_on(tab, "Next pond", 0.9, true)
   press_at(tab, spot)
   (tab, spot)
@@ -57,7 +49,7 @@ test "a second tap on Next pond takes no hint" {
   wait(each(600ms, 900ms))
   press_at(tab, spot)
   expect tab.is_visible("Four Square") and not has_advice(tab)
-  press_keys(tab, "1wf1df")
+  press_keys(tab, "1 w f 1 d f")
   expect tab.is_visible(role(:img, "3 of 3 stars"))
 }
 
@@ -75,8 +67,8 @@ test "after Next pond, the keys give a hint at once" {
 }
 
 test "a second click on the winning Cast undoes nothing, and Undo still does" {
-  tab = open_at_size("/?lesson=2", 1280, 800)
-  press_keys(tab, "1wf1d")
+  tab = open_on(desktop, "/?lesson=2")
+  press_keys(tab, "1 w f 1 d")
   spot = spot_on(tab, "Cast", 0.5, false)
   press_at(tab, spot)
   wait(600ms)
@@ -88,15 +80,20 @@ test "a second click on the winning Cast undoes nothing, and Undo still does" {
 }
 
 test "a press elsewhere works at once" {
-  tab = open_at_size("/?lesson=1", 390, 844)
-  press_keys(tab, "1af")
+  tab = open_on(phone, "/?lesson=1")
+  press_keys(tab, "1 a f")
   press_at(tab, spot_on(tab, "Next pond", 0.6, true))
   press_at(tab, spot_on(tab, "Hint", 0.5, true))
   expect has_advice(tab)
 }
 
-// There's a size for each of the page's layouts, and two phones.
-const sizes = [(360, 680), (390, 844), (900, 700), (1280, 800)]
+// There's a screen for each of the page's layouts, and two phones.
+const screens = [
+  Screen { width: 360, height: 680, is_still: true },
+  phone,
+  Screen { width: 900, height: 700, is_still: true },
+  desktop,
+]
 
 // Presses somewhere on the target, and again within a second, as nearly there as a finger would.
 fn press_twice(tab: BrowserTab, edit rng: Rng, target: Str, tenth: Int) {
@@ -115,14 +112,14 @@ fn press_twice(tab: BrowserTab, edit rng: Rng, target: Str, tenth: Int) {
 
 test "wherever Next pond is pressed twice, the next pond's game is left as it was" {
   set_time_limit(4m)
-  (width, height) = sizes[each(0..sizes.size)]
-  var rng = random.new(width)
-  tab = open_at_size("/?lesson=2", width, height)
-  press_keys(tab, "1wf1xf")
+  screen = screens[each(0..screens.size)]
+  var rng = random.new(screen.width)
+  tab = open_on(screen, "/?lesson=2")
+  press_keys(tab, "1 w f 1 x f")
   game = tab.stored(:local, "too-many-ducks.game/lesson/2")
   for tenth in 0..10 {
     tab.visit("/?lesson=1")
-    press_keys(tab, "1af")
+    press_keys(tab, "1 a f")
     press_twice(tab, edit rng, "Next pond", tenth)
     expect charms_cast(tab) == ["wad-quack", "noo-quack", "sop-quack"]
     expect tab.stored(:local, "too-many-ducks.game/lesson/2") == game
@@ -131,12 +128,12 @@ test "wherever Next pond is pressed twice, the next pond's game is left as it wa
 
 test "wherever a winning Cast is pressed twice, the win stands" {
   set_time_limit(4m)
-  (width, height) = sizes[each(0..sizes.size)]
-  var rng = random.new(width)
-  tab = open_at_size("/", width, height)
+  screen = screens[each(0..screens.size)]
+  var rng = random.new(screen.width)
+  tab = open_on(screen, "/")
   for tenth in 0..10 {
     tab.visit("/?lesson=2")
-    press_keys(tab, "1wf1d")
+    press_keys(tab, "1 w f 1 d")
     press_twice(tab, edit rng, "Cast", tenth)
 
     // The second press may land on "Next pond", which loses nothing.

@@ -2,7 +2,8 @@ import test_tabs { css, open_tab, role, wait }
 import ../lessons/book { lessons }
 import ../rules/charm { Syllable }
 import ./helpers/canvases { pond_drawing, poster_drawing }
-import ./helpers/playing { cast, charms_cast, pick }
+import ./helpers/playing { cast, cast_all, choose_pond, pick }
+import ./helpers/reading { charms_cast, was_refused }
 
 with test_tabs
 
@@ -61,8 +62,7 @@ test "two tabs each keep the stars that the other earns" {
 test "choosing another pond drops the half-made change, and draws the new rocks" {
   tab = open_tab("/?lesson=11")
   pick(tab, 5, :eek)
-  tab.click("Ponds")
-  tab.click(css(".title", text: "Mind the Rock"))
+  choose_pond(tab, "Mind the Rock")
   expect not tab.is_visible(role(:dialog)) and tab.is_disabled("Cast")
   expect tab.attribute(css(".tile:first-child"), "aria-pressed") == "true"
   expect pond_drawing(tab, 5) == "..... ..#.. o.D.o .o.o. ....."
@@ -71,7 +71,7 @@ test "choosing another pond drops the half-made change, and draws the new rocks"
 
 test "a mistyped address says so, and opens a lesson anyway" {
   tab = open_tab(each("/?lesson=0", "/?lesson=25", "/?lesson=duck", "/?wild=0", "/?day=2027-02-30"))
-  expect tab.has_text(css(".toast"), "doesn’t lead to a pond") and tab.is_visible("One Too Many")
+  expect was_refused(tab)
 }
 
 test "every lesson can be played through with the page's own buttons" {
@@ -81,7 +81,7 @@ test "every lesson can be played through with the page's own buttons" {
   tab.set_frame_rate(2)
   for number, lesson in lessons {
     if number > 0 { tab.click("Next pond") }
-    for change in lesson.puzzle().recipe.changes() { cast(tab, change.slot + 1, change.syllable) }
+    cast_all(tab, lesson.puzzle().recipe.changes())
   }
 
   expect tab.is_visible(role(:img, "72 stars from lessons"))

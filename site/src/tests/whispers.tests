@@ -1,17 +1,13 @@
 // A whisper changes the workshop's charm, and nothing else.
 import test_tabs { BrowserTab, css, open_tab, role }
-import ./helpers/playing { cast, charms_cast, pick, whisper }
+import ./helpers/opening { open_workshop }
+import ./helpers/playing { cast, pick, press_keys, whisper }
+import ./helpers/reading { charms_cast, ducks, rocks, wanted }
 
 with test_tabs
 
 const lone_duck = "The pond, with 1 duck at row 6 column 6"
 const challenge = "/?challenge=12-640-b..55.021.27"
-
-fn open_workshop() -> BrowserTab {
-  tab = open_tab("/?workshop=open")
-  tab.set_reduced_motion(true)
-  tab
-}
 
 fn tiles(tab: BrowserTab) -> Text {
   List
@@ -25,14 +21,6 @@ fn tiles(tab: BrowserTab) -> Text {
 // Both the tiles and the spellbook's only row have this charm.
 fn starts_with_charm(tab: BrowserTab, charm: Str) -> Bool {
   tiles(tab) == charm and charms_cast(tab) == [charm] and tab.is_visible("Spells: 0")
-}
-
-fn ducks(tab: BrowserTab) -> Text { tab.name_of(css("#pond")) }
-
-fn rocks(tab: BrowserTab) -> Text { tab.texts(css("#pond + p")).join("") }
-
-fn press_all(tab: BrowserTab, keys: Str) {
-  for key in keys.words() { tab.press(key) }
 }
 
 test "a whisper changes the charm, moves no duck and counts no spell" {
@@ -49,13 +37,13 @@ test "a whisper changes the charm, moves no duck and counts no spell" {
 
 test "a challenge starts from the whispered charm, and offers nothing that was whispered away" {
   tab = open_workshop()
-  press_all(tab, "1 q g 2 e g 3 x f")
+  press_keys(tab, "1 q g 2 e g 3 x f")
   expect tab.is_visible("Spells: 1") and charms_cast(tab) == ["fizz-pip-noo", "fizz-pip-sop"]
   expect ducks(tab) == "The pond, with 3 ducks at row 5 column 5, row 5 column 7, row 7 column 6"
 
   tab.click("Try it yourself")
   expect tab.address() == challenge and charms_cast(tab) == ["fizz-pip-noo"]
-  expect tab.texts(css("figcaption")) == ["3 ducks in 1 spell"]
+  expect wanted(tab) == "3 ducks in 1 spell"
   expect tab.count(css(".choice")) == 4
   for offered in ["fizz, up and left", "noo, up", "pip, up and right", "sop, down"] {
     expect tab.is_visible("Say {offered}")
@@ -79,7 +67,7 @@ test "a whisper outlasts a placed rock and a reload, and shows in another tab" {
   whisper(tab, 1, :fizz)
   tab.click("Rocks")
   tab.focus(css(".placer"))
-  press_all(tab, "up up up up up up left left left left left space")
+  press_keys(tab, "up up up up up up left left left left left space")
   tab.reload()
   rock = "11 by 11, with 1 rock at row 1 column 1"
   expect starts_with_charm(tab, "fizz-eek-noo") and rocks(tab) == rock
@@ -175,7 +163,7 @@ test "the focus goes to the whispered syllable from a button that the whisper di
 test "G leaves the focus and the cursor on the pond" {
   tab = open_workshop()
   tab.focus(css(".placer"))
-  press_all(tab, "up up 1 q g space")
+  press_keys(tab, "up up 1 q g space")
   expect starts_with_charm(tab, "fizz-eek-noo")
   expect ducks(tab) == "The pond, with 2 ducks at row 5 column 6, row 6 column 6"
 }
