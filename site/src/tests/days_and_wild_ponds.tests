@@ -1,6 +1,7 @@
 import test_tabs { css, open_blank_tab, open_tab, role }
 import ./helpers/playing { cast, choose_pond, follow_hints }
 import ./helpers/reading { wanted, was_refused }
+import ./helpers/saves { progress_key }
 
 with test_tabs
 
@@ -21,14 +22,14 @@ test "the next day brings another pond, with its stars still to be earned" {
   tab = open_tab("/?day=2027-02-28")
   yesterday = tab.name_of(css("#wanted"))
   follow_hints(tab)
-  expect tab.stored(:local, "too-many-ducks.progress") == `{"best":{"2027-02-28":2}}`
+  expect tab.stored(:local, progress_key) == `{"best":{"2027-02-28":2}}`
 
   tab.click("More ponds")
   expect tab.count(css(".outdoors .stars")) == 1 and tab.count(css(".earned:not(.prize *)")) == 0
   tab.click(css(".title", text: "Pond of the Day"))
   expect tab.is_visible("2027-03-01") and tab.name_of(css("#wanted")) != yesterday
   follow_hints(tab)
-  expect tab.stored(:local, "too-many-ducks.progress") == `{"best":{"2027-02-28":2,"2027-03-01":2}}`
+  expect tab.stored(:local, progress_key) == `{"best":{"2027-02-28":2,"2027-03-01":2}}`
 }
 
 test "a wild pond is the same for anyone who has its address, and leads on to another" {

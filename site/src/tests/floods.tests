@@ -1,8 +1,10 @@
 // Playing a flood.
 import test_tabs { css, open_blank_tab, open_tab, role }
 import ./helpers/canvases { pond_drawing, poster_drawing }
+import ./helpers/opening { open_with }
 import ./helpers/playing { follow_hints }
 import ./helpers/reading { charms_cast, rocks, title, wanted, was_refused }
+import ./helpers/saves { progress_key }
 
 with test_tabs
 
@@ -49,13 +51,12 @@ test "an address that also names another pond opens that one" {
 }
 
 test "a flood's stars are saved beside the others, and aren't in the total at the top" {
-  tab = open_blank_tab()
-  tab.store(:local, "too-many-ducks.progress", `{"best":{"One Too Many":3,"flood/deluge-10":1}}`)
-  tab.visit("/?flood=deluge-1")
+  saved = `{"best":{"One Too Many":3,"flood/deluge-10":1}}`
+  tab = open_with(progress_key, saved, "/?flood=deluge-1")
   follow_hints(tab)
   expect charms_cast(tab).size == 1 + 4 and tab.is_visible(role(:img, "2 of 3 stars"))
   expect tab.is_visible(role(:img, "3 stars from lessons"))
-  expect tab.stored(:local, "too-many-ducks.progress")
+  expect tab.stored(:local, progress_key)
     == `{"best":{"One Too Many":3,"flood/deluge-10":1,"flood/deluge-1":2}}`
 }
 

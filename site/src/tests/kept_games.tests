@@ -8,6 +8,7 @@ import ../outing { Outing, Place }
 import ../rules/charm { Change, spelling }
 import ./helpers/playing { cast, cast_by_keys, choose_grade, choose_pond, press_keys, solution }
 import ./helpers/reading { begun, charms_cast, ducks }
+import ./helpers/saves { game_key, store_49_games }
 
 with test_tabs
 
@@ -245,18 +246,12 @@ fn open_with_fifty_games(address: Str) -> BrowserTab {
   tab.click("Hint")
   tab.click("Cast")
   cast(tab, 1, :sop)
-  for number in 1..=49 {
-    game = `{"changes":[],"had_hint":true,"turn":` + "{100 + number}}"
-    tab.store(:local, "too-many-ducks.game/wild/{number}", game)
-  }
-
+  store_49_games(tab, "wild/", [], had_hint: true)
   tab.visit(address)
   tab
 }
 
-fn is_kept(tab: BrowserTab, name: Str) -> Bool {
-  tab.stored(:local, "too-many-ducks.game/{name}") is not none
-}
+fn is_kept(tab: BrowserTab, name: Str) -> Bool { tab.stored(:local, game_key(name)) is not none }
 
 test "a cast, Undo, Restart or another hint is playing, and opening a pond or picking isn't" {
   set_time_limit(2m)
@@ -287,6 +282,6 @@ test "no game makes way for a solved pond, the workshop, or a game that couldn't
   choose_pond(tab, "Mind the Rock")
   tab.set_storage_full(true)
   cast(tab, 2, :noo)
-  expect tab.stored_keys(:local).count(key => key.starts_with("too-many-ducks.game/")) == 50
+  expect tab.stored_keys(:local).count(key => key.starts_with(game_key(""))) == 50
   expect is_kept(tab, "lesson/2")
 }

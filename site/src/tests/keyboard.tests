@@ -1,6 +1,7 @@
 import test_tabs { css, open_blank_tab, open_tab, role, wait }
 import ./helpers/playing { cast, press_keys }
 import ./helpers/reading { charms_cast, ducks }
+import ./helpers/saves { workshop_key }
 
 with test_tabs
 
@@ -59,7 +60,7 @@ test "each syllable's key, spoken direction and copy all go the same way" {
   ] {
     // The duck is at row 6 column 6. The charm's first two syllables cancel each other.
     opening = if key == "s" { "330" } else { "334" }
-    tab.store(:local, "too-many-ducks.workshop", "\"b..55.{opening}.\"")
+    tab.store(:local, workshop_key, "\"b..55.{opening}.\"")
     tab.visit("/?workshop=open")
     press_keys(tab, "3 {key}")
     expect tab.attribute("Say {label}", "aria-pressed") == "true"

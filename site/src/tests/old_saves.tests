@@ -1,13 +1,15 @@
 // What players' browsers already hold. These texts are written out as the page has saved them, and
 // mustn't be changed to suit the code: if one is no longer read, someone has lost their work.
-import test_tabs { BrowserTab, css, open_blank_tab, role }
+import test_tabs { css, role }
 import ./helpers/canvases { pond_drawing }
+import ./helpers/opening { open_with }
 import ./helpers/playing { cast }
 import ./helpers/reading { charms_cast }
+import ./helpers/saves {
+  game_key, progress_key, saved_game, sound_key, store_49_games, workshop_key,
+}
 
 with test_tabs
-
-const progress_key = "too-many-ducks.progress"
 
 // The lessons are in the book's order, and neighbors have different numbers of stars.
 const saved_stars = `{"best":{`
@@ -20,13 +22,6 @@ const saved_stars = `{"best":{`
   + `"Oops":1,"It Got Worse":2,"Darkest Before Dawn":3,`
   + `"Standing Room Only":1,"Footsteps on the Path":2,"One Duck":3,`
   + `"2027-01-09":3,"2027-03-01":2}}`
-
-fn open_with(key: Str, saved: Str, address: Str) -> BrowserTab {
-  tab = open_blank_tab()
-  tab.store(:local, key, saved)
-  tab.visit(address)
-  tab
-}
 
 test "every lesson, and the pond of the day, shows the stars that were saved for it" {
   tab = open_with(progress_key, saved_stars, "/")
@@ -47,7 +42,7 @@ test "a better result changes that pond's saved stars, and keeps all the others"
 }
 
 test "a workshop that was saved opens as it was left" {
-  tab = open_with("too-many-ducks.workshop", `"5.21.22.345.1117"`, "/?workshop=open")
+  tab = open_with(workshop_key, `"5.21.22.345.1117"`, "/?workshop=open")
   expect charms_cast(tab) == ["wad-quack-eek", "wad-noo-eek", "wad-sop-eek"]
   expect pond_drawing(tab, 5) == "..... ..#.. D...D .D.D. ....."
 }
@@ -61,19 +56,12 @@ test "a game that was saved opens as it was left, on each kind of pond" {
     ("challenge/b..55.351.0718", "/?challenge=0B..55.351.0718", "noo", "wad-noo-noo"),
   )
 
-  game = `{"changes":[{"slot":1,"syllable":"?"}],"had_hint":false,"turn":7}`.replace("?", syllable)
-  expect charms_cast(open_with("too-many-ducks.game/{name}", game, address))[1..] == [charm]
-}
-
-const lesson_2_key = "too-many-ducks.game/lesson/2"
-
-fn hinted_game(changes: [(Int, Text)]) -> Text {
-  written = changes.map(((slot, syllable)) => "\{\"slot\":{slot},\"syllable\":\"{syllable}\"}")
-  `{"changes":[?],"had_hint":true,"turn":7}`.replace("?", written.join(","))
+  expect charms_cast(open_with(game_key(name), saved_game([(1, syllable)]), address))[1..]
+    == [charm]
 }
 
 test "a hint that was saved still counts" {
-  tab = open_with(lesson_2_key, hinted_game([(0, "noo")]), "/?lesson=2")
+  tab = open_with(game_key("lesson/2"), saved_game([(0, "noo")], had_hint: true), "/?lesson=2")
   cast(tab, 1, :eek)
   expect tab.is_visible(role(:img, "2 stars from lessons"))
 }
@@ -82,15 +70,15 @@ test "a saved game that's damaged, illegal or finished is ignored, and so is its
   set_time_limit(2m)
   game = each(
     "\{\"changes\":[",
-    hinted_game([(0, "moo")]),
-    hinted_game([(0, "noo"), (0, "fizz")]),
-    hinted_game([(0, "noo"), (0, "noo")]),
-    hinted_game([(-1, "noo")]),
-    hinted_game([(0, "noo"), (0, "eek")]),
-    hinted_game([(0, "noo"), (0, "eek"), (0, "sop")]),
+    saved_game([(0, "moo")], had_hint: true),
+    saved_game([(0, "noo"), (0, "fizz")], had_hint: true),
+    saved_game([(0, "noo"), (0, "noo")], had_hint: true),
+    saved_game([(-1, "noo")], had_hint: true),
+    saved_game([(0, "noo"), (0, "eek")], had_hint: true),
+    saved_game([(0, "noo"), (0, "eek"), (0, "sop")], had_hint: true),
   )
 
-  tab = open_with(lesson_2_key, game, "/?lesson=2")
+  tab = open_with(game_key("lesson/2"), game, "/?lesson=2")
   expect charms_cast(tab) == ["wad-quack"] and tab.is_visible(role(:img, "0 stars from lessons"))
   cast(tab, 1, :noo)
   cast(tab, 1, :eek)
@@ -99,26 +87,21 @@ test "a saved game that's damaged, illegal or finished is ignored, and so is its
 
 test "another pond's damaged game doesn't stop this one from being kept" {
   other = each("nonsense", `{"changes":[],"had_hint":true,"turn":9223372036854775807}`)
-  tab = open_with("too-many-ducks.game/wild/1", other, "/?lesson=2")
+  tab = open_with(game_key("wild/1"), other, "/?lesson=2")
   cast(tab, 1, :noo)
   tab.reload()
   expect charms_cast(tab) == ["wad-quack", "noo-quack"]
 }
 
 test "games that were saved with no spell and no hint push no other out" {
-  tab = open_with(lesson_2_key, hinted_game([(0, "noo")]), "/?lesson=13")
-  for number in 1..=49 {
-    game = `{"changes":[],"had_hint":false,"turn":` + "{100 + number}}"
-    tab.store(:local, "too-many-ducks.game/wild/{number}", game)
-  }
-
+  tab = open_with(game_key("lesson/2"), saved_game([(0, "noo")], had_hint: true), "/?lesson=13")
+  store_49_games(tab, "wild/", [])
   cast(tab, 2, :noo)
   tab.visit("/?lesson=2")
   expect charms_cast(tab) == ["wad-quack", "noo-quack"]
-  expect tab.stored_keys(:local) == ["too-many-ducks.game/lesson/13", lesson_2_key]
+  expect tab.stored_keys(:local) == [game_key("lesson/13"), game_key("lesson/2")]
 }
 
 test "sound that was turned off is still off" {
-  expect open_with("too-many-ducks.sound", "false", "/").attribute("Sound", "aria-pressed")
-    == "false"
+  expect open_with(sound_key, "false", "/").attribute("Sound", "aria-pressed") == "false"
 }

@@ -1,10 +1,12 @@
 // Finding a flood, or a game that was left, in "Ponds".
-import test_tabs { BrowserTab, css, open_blank_tab, open_tab, role }
+import test_tabs { BrowserTab, css, open_tab, role }
 import ../floods/flood { Flood, Grade }
+import ./helpers/opening { open_with }
 import ./helpers/playing {
   cast, cast_all, cast_by_keys, choose_grade, follow_hints, press_keys, solution,
 }
 import ./helpers/reading { begun, charms_cast, title }
+import ./helpers/saves { game_key, progress_key, saved_game }
 
 with test_tabs
 
@@ -49,10 +51,8 @@ test "a grade shows how many floods are solved, and the best stars of each" {
 }
 
 test "choosing a grade shows its hundred floods with their stars, and there's a way back" {
-  tab = open_blank_tab()
   saved = `{"best":{"flood/downpour-12":1,"flood/downpour-100":3,"flood/drizzle-13":2}}`
-  tab.store(:local, "too-many-ducks.progress", saved)
-  tab.visit("/")
+  tab = open_with(progress_key, saved, "/")
   tab.click("Ponds")
   expect tab.count(css(".floods a")) == 0 and tab.count(css(".lessons a")) == 24
   choose_grade(tab, :downpour)
@@ -105,18 +105,17 @@ test "a lesson, the Pond of the Day and a flood are begun by a spell or a hint, 
 
 test "a saved game that its pond wouldn't open with isn't begun, and nor is yesterday's pond" {
   tab = open_tab("/")
-  for (name, changes, had_hint) in [
-    ("lesson/1", `{"slot":0,"syllable":"wad"}`, true),
-    ("lesson/2", `{"slot":0,"syllable":"fizz"}`, true),
-    ("lesson/3", "", false),
-    ("lesson/4", "\{", true),
-    ("lesson/13", `{"slot":1,"syllable":"noo"}`, false),
-    ("day/2027-02-28", "", true),
-    ("flood/drizzle-1", `{"slot":4,"syllable":"noo"}`, true),
-    ("flood/drizzle-2", "", true),
+  for (name, game) in [
+    ("lesson/1", saved_game([(0, "wad")], had_hint: true, turn: 1)),
+    ("lesson/2", saved_game([(0, "fizz")], had_hint: true, turn: 1)),
+    ("lesson/3", saved_game([], turn: 1)),
+    ("lesson/4", `{"changes":[{],"had_hint":true,"turn":1}`),
+    ("lesson/13", saved_game([(1, "noo")], turn: 1)),
+    ("day/2027-02-28", saved_game([], had_hint: true, turn: 1)),
+    ("flood/drizzle-1", saved_game([(4, "noo")], had_hint: true, turn: 1)),
+    ("flood/drizzle-2", saved_game([], had_hint: true, turn: 1)),
   ] {
-    game = "\{\"changes\":[{changes}],\"had_hint\":{had_hint},\"turn\":1}"
-    tab.store(:local, "too-many-ducks.game/{name}", game)
+    tab.store(:local, game_key(name), game)
   }
 
   expect begun(tab) == ["Mind the Rock"] and begun(tab, :drizzle) == ["Drizzle 2"]
@@ -187,10 +186,8 @@ fn open_near_the_end(address: Str) -> BrowserTab {
     "\"flood/drizzle-{flood.number}\":{if flood.number is 40 | 60 { 2 } else { 3 }}"
   })
 
-  tab = open_blank_tab()
+  tab = open_with(progress_key, `{"best":{?}}`.replace("?", stars.join(",")), address)
   tab.set_reduced_motion(true)
-  tab.store(:local, "too-many-ducks.progress", `{"best":{?}}`.replace("?", stars.join(",")))
-  tab.visit(address)
   tab
 }
 

@@ -6,6 +6,7 @@ import ../rules/charm { Syllable }
 import ../state/keys { key_for }
 import ./helpers/playing { cast, choose_pond, press_keys, steer }
 import ./helpers/reading { charms_cast, ducks }
+import ./helpers/saves { workshop_key }
 
 with test_tabs
 
@@ -53,7 +54,7 @@ fn make(tab: BrowserTab, move: Move) {
 
 // The ducks and spells that are shown, and the saved code, which has the rocks and the size too.
 fn work(tab: BrowserTab) -> (Text, List<Text>, Text?) {
-  (ducks(tab), charms_cast(tab), tab.stored(:local, "too-many-ducks.workshop"))
+  (ducks(tab), charms_cast(tab), tab.stored(:local, workshop_key))
 }
 
 test "moves that are spread over two tabs leave the same work as they do in one" {
@@ -114,12 +115,12 @@ test "whichever pond came before, only the workshop's own work can be put back" 
 
   for address in ["lesson=13", "day=2027-03-01", "wild=1", "challenge=5.21.22.345.1117"] {
     tab.visit("/?{address}")
-    tab.store(:local, "too-many-ducks.workshop", saved)
+    tab.store(:local, workshop_key, saved)
     press_keys(tab, "h f")
     choose_pond(tab, "The Workshop")
     expect tab.is_disabled("Put it back")
     make(tab, :resize(7))
     tab.click("Put it back")
-    expect tab.stored(:local, "too-many-ducks.workshop") == own
+    expect tab.stored(:local, workshop_key) == own
   }
 }

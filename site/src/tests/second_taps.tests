@@ -5,6 +5,7 @@ import test_tabs { BrowserTab, css, role, wait }
 import ./helpers/opening { Screen, open_on }
 import ./helpers/playing { press_keys }
 import ./helpers/reading { charms_cast }
+import ./helpers/saves { game_key, progress_key }
 
 with test_tabs
 
@@ -116,13 +117,13 @@ test "wherever Next pond is pressed twice, the next pond's game is left as it wa
   var rng = random.new(screen.width)
   tab = open_on(screen, "/?lesson=2")
   press_keys(tab, "1 w f 1 x f")
-  game = tab.stored(:local, "too-many-ducks.game/lesson/2")
+  game = tab.stored(:local, game_key("lesson/2"))
   for tenth in 0..10 {
     tab.visit("/?lesson=1")
     press_keys(tab, "1 a f")
     press_twice(tab, edit rng, "Next pond", tenth)
     expect charms_cast(tab) == ["wad-quack", "noo-quack", "sop-quack"]
-    expect tab.stored(:local, "too-many-ducks.game/lesson/2") == game
+    expect tab.stored(:local, game_key("lesson/2")) == game
   }
 }
 
@@ -138,6 +139,6 @@ test "wherever a winning Cast is pressed twice, the win stands" {
 
     // The second press may land on "Next pond", which loses nothing.
     expect tab.is_visible("Just enough ducks!") or tab.address() == "/?lesson=3"
-    expect tab.stored_keys(:local) == ["too-many-ducks.progress"]
+    expect tab.stored_keys(:local) == [progress_key]
   }
 }

@@ -3,6 +3,7 @@ import ./helpers/canvases { pond_drawing, poster_drawing }
 import ./helpers/opening { open_workshop }
 import ./helpers/playing { cast, choose_pond, click_square, copy_code, pick, press_keys, steer }
 import ./helpers/reading { charms_cast, ducks, tally }
+import ./helpers/saves { workshop_key }
 
 with test_tabs
 
@@ -114,12 +115,12 @@ test "ducks and rocks that went with a smaller pond, or the eraser, can be put b
   steer(tab, "left left left left left left space")
 
   made = `"f.27.4477.351."`
-  expect tab.stored(:local, "too-many-ducks.workshop") == made
+  expect tab.stored(:local, workshop_key) == made
   tab.click(each("7", "Back to one duck"))
   tab.click("15")
-  expect tab.stored(:local, "too-many-ducks.workshop") != made
+  expect tab.stored(:local, workshop_key) != made
   tab.click("Put it back")
-  expect tab.stored(:local, "too-many-ducks.workshop") == made and tab.is_disabled("Put it back")
+  expect tab.stored(:local, workshop_key) == made and tab.is_disabled("Put it back")
 }
 
 test "a lesson's game doesn't come into the workshop to be put back" {

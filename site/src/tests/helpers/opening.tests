@@ -1,6 +1,14 @@
 // Opens a tab that's set up in some way.
 import test_tabs { BrowserTab, open_blank_tab, open_tab }
 
+// The browser holds this text already.
+pub fn open_with(key: Str, saved: Str, address: Str) -> BrowserTab {
+  tab = open_blank_tab()
+  tab.store(:local, key, saved)
+  tab.visit(address)
+  tab
+}
+
 // It has reduced motion. Its pond is the size that it was left, unless `side` is given.
 pub fn open_workshop(side: Int? = none) -> BrowserTab {
   tab = open_tab("/?workshop=open")
