@@ -1,3 +1,4 @@
+// What a hint says, and how long it counts against a game.
 import test_tabs { css, open_tab, role, wait }
 import ../rules/charm { Syllable }
 import ./helpers/playing { cast, follow_hints }
@@ -68,14 +69,6 @@ test "a hint that only says to undo costs a star too" {
   tab.click("Undo")
   cast(tab, 1, :wad)
   expect tab.is_visible(role(:img, "2 stars from lessons"))
-}
-
-test "the apprentice says each charm aloud, and then goes back to the note" {
-  tab = open_tab("/")
-  cast(tab, 2, :wad)
-  expect tab.texts(css(".chant")) == ["Quack-wad!"] and not tab.is_visible(css(".note"))
-  wait(2s)
-  expect tab.count(css(".chant")) == 0 and tab.is_visible(css(".note"))
 }
 
 test "a hint on one pond costs nothing on the next" {

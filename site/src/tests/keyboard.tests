@@ -1,3 +1,4 @@
+// Playing with the keys.
 import test_tabs { css, open_blank_tab, open_tab, role, wait }
 import ./helpers/playing { cast, press_keys }
 import ./helpers/reading { charms_cast, ducks }

@@ -1,3 +1,4 @@
+// The page fits a phone, and a finger can play it.
 import test_tabs { css, wait }
 import ./helpers/opening { Screen, open_on }
 import ./helpers/reading { charms_cast, tally }
