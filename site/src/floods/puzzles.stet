@@ -1,7 +1,7 @@
 // The 300 floods. Each grade's file has a line for each, which is the code of a way to make par.
 //
 // People share a flood by its address, and its stars are saved by its number, so no line may be
-// changed or moved. addresses.tests pins them.
+// changed or moved. pinned_puzzles.tests pins them.
 import ../rules/charm { straight }
 import ../rules/code { read_code }
 import ../rules/puzzle { Puzzle }

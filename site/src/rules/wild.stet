@@ -1,7 +1,7 @@
 // Makes up puzzles, by casting charms at random and keeping the prettiest flock.
 //
 // People share a wild pond by its number or its date, so no change here may alter the puzzle that a
-// seed gives. addresses.tests pins them.
+// seed gives. pinned_puzzles.tests pins them.
 import random { Rng }
 import ./charm { Change, Charm, slanting, straight }
 import ./pond { Pond }

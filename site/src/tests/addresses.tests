@@ -1,67 +1,92 @@
-// People share these addresses, so each has to go on giving the puzzle that it always has. If one
-// of these tests fails, put the puzzles back, and don't record the new ones.
-import codec
-import sha256
-import test_tabs { open_tab }
-import time
-import ../floods/flood { Grade }
-import ../outing { Outing, Place }
-import ../rules/charm { spelling }
-import ../rules/code { code_of }
-import ./helpers/canvases { poster_drawing }
+// Which pond an address opens, and which addresses are refused. pinned_puzzles.tests has the
+// puzzles.
+import test_tabs { BrowserTab, open_tab }
+import ./helpers/playing { cast, copy_code }
+import ./helpers/reading { charms_cast, title, wanted, was_refused }
 
-// All of a place's puzzle: the syllables on offer, and then the code of its recipe.
-fn puzzle_at(place: Place) -> Text {
-  recipe = (Outing.to(place)?.puzzle else panic("there's a puzzle there")).recipe
-  "{spelling(recipe.vocabulary)} {code_of(recipe)}"
+with test_tabs
+
+test "an address that also names another pond opens that one" {
+  (address, shown) = each(
+    ("lesson=2", "Four Square"),
+    ("day=2027-01-09", "Pond of the Day"),
+    ("wild=1", "A Wild Pond"),
+    ("challenge=5.21.22.345.1117", "A Challenge"),
+    ("workshop=open", "The Workshop"),
+  )
+
+  expect title(open_tab("/?{address}&flood=drizzle-1")) == shown
 }
 
-fn fingerprint(places: [Place]) -> Text {
-  codec.hex(sha256.sha256(places.map(puzzle_at).join("\n"))[..8])
+test "a mistyped address says so, and opens a lesson anyway" {
+  tab = open_tab(each("/?lesson=0", "/?lesson=25", "/?lesson=duck", "/?wild=0", "/?day=2027-02-30"))
+  expect was_refused(tab)
 }
 
-fn date(text: Str) -> time.Date { time.Date.parse(text) else panic("that's a date") }
-
-test puzzle_at {
-  :wild(1)                   => "noo-wad-quack-eek-sop 9.1171.44.4731.153734"
-  :wild(2)                   => "fizz-pip-quack-glub-dab 9.3252.44.2648.203618"
-  :wild(70)                  => "fizz-pip-quack-glub-dab 9.25355565.44.864.062022"
-  :wild(999_999)             => "fizz-pip-quack-glub-dab 9.1676.44.462.081410"
-  :daily(date("2027-01-09")) => "fizz-pip-quack-glub-dab 9.3555.44.046.222602"
-  :daily(date("2028-02-29")) => "noo-wad-quack-eek-sop 9.2262.44.7143.052717"
-  :daily(date("9999-12-31")) => "fizz-pip-quack-glub-dab 9.3656.44.608.121024"
+test "a flood's address with no such grade or number gets the warning" {
+  tab = open_tab("/?flood={each("drizzle-0", "drizzle-101", "deluge", "storm-1", "")}")
+  expect was_refused(tab)
 }
 
-// A small change to how ponds are made may alter only a few in a hundred, so these try many.
-test "the first 300 wild ponds are the ones that they've always been" {
+test "a challenge that's cut short, or has no ducks to show, is refused" {
+  tab = open_tab(each("/?challenge=5.21.22.34", "/?challenge=5..22.34.13"))
+  expect was_refused(tab)
+}
+
+fn workshop_with_seven_ducks() -> BrowserTab {
+  tab = open_tab("/?workshop=open")
+  tab.set_frame_rate(2)
+  cast(tab, 1, :sop)
+  cast(tab, 2, :dab)
+  tab
+}
+
+fn poster_for(tab: BrowserTab, code: Str) -> Text {
+  tab.visit("/?challenge={code}")
+  wanted(tab)
+}
+
+fn is_refused(tab: BrowserTab, code: Str) -> Bool {
+  tab.visit("/?challenge={code}")
+  was_refused(tab)
+}
+
+test "a copied link opens its puzzle, and every shorter beginning of its code is refused" {
   set_time_limit(2m)
-  expect fingerprint(List.filled_by(300, index => Place.wild(index + 1))) == "42588e6e153fd67b"
+  tab = workshop_with_seven_ducks()
+  code = copy_code(tab)
+  tab.click("Try it yourself")
+  expect tab.address() == "/?challenge={code}"
+  expect poster_for(tab, code) == "7 ducks in 2 spells"
+  for size in 0..code.size { expect is_refused(tab, code[..size]) }
 }
 
-test "each day of 2027 has the pond that it's always had" {
+test "a copied link is refused if any one character becomes one that means something in a URL" {
   set_time_limit(2m)
-  days = date("2027-01-01").through(date("2027-12-31"))
-  expect fingerprint(days.map(day => Place.daily(day))) == "5978d50c814d4521"
+  tab = workshop_with_seven_ducks()
+  code = copy_code(tab)
+  for at in 0..code.size {
+    // A percent sign can make one character of three, so it's tried everywhere.
+    for wrong in ["%", ["#", "&", "+", " ", "é"][at % 5]] {
+      expect is_refused(tab, "{code[..at]}{wrong}{code[at + 1..]}")
+    }
+  }
 }
 
-test "each flood is the one that it's always been" {
-  floods = Grade.all.flat_map(grade => grade.floods())
-  expect fingerprint(floods.map(flood => Place.flood(flood))) == "03c9b9a442bdea2d"
+test "links that were sent without a check open as they always have" {
+  tab = open_tab("/")
+  expect poster_for(tab, "b..55.351.0718") == "7 ducks in 2 spells"
+  expect poster_for(tab, "b..55.351.07") == "3 ducks in 1 spell"
 }
 
-// A pond can come up again by chance, as that of 2027-03-31 does on 2031-04-11.
-test "no two days of 2027 have the same pond" {
-  set_time_limit(2m)
-  days = date("2027-01-01").through(date("2027-12-31"))
-  expect Set.of(days.map(day => puzzle_at(:daily(day)))).size == 365
-}
+test "a challenge's new link and its old one have the same game" {
+  tab = workshop_with_seven_ducks()
+  tab.click("Try it yourself")
+  cast(tab, 1, :sop)
+  tab.visit("/?challenge=b..55.351.0718")
+  expect charms_cast(tab) == ["wad-eek-noo", "sop-eek-noo"]
 
-// The tests above run as native code, and a player runs the page's JavaScript.
-test "the page makes the same ponds from their addresses" with test_tabs {
-  tab = open_tab("/?wild=1")
-  expect poster_drawing(tab, 9)
-    == "......... .#.....#. ......... ..DD.DD.. .D.D.D.D. ..DD.DD.. ......... ......... ........."
-  tab.visit("/?day=2027-01-09")
-  expect poster_drawing(tab, 9)
-    == "......... ...D.D... ..D.D.D.. .D...D... ..D.D.... .D.#.#... ......... ......... ........."
+  // This one has the same start and the same first spell, but it's another puzzle.
+  tab.visit("/?challenge=b..55.351.0714")
+  expect tab.is_visible("A Challenge") and charms_cast(tab) == ["wad-eek-noo"]
 }

@@ -1,64 +1,52 @@
-// A challenge's link gives the sender's puzzle, or is refused.
-import test_tabs { BrowserTab, open_tab }
-import ./helpers/playing { cast, copy_code }
-import ./helpers/reading { charms_cast, wanted, was_refused }
+// Making a puzzle for a friend, and solving one. addresses.tests has the links that are refused.
+import test_tabs { css, open_tab, role, wait }
+import ./helpers/canvases { pond_drawing, poster_drawing }
+import ./helpers/opening { open_workshop }
+import ./helpers/playing { cast, click_square, copy_code, press_keys }
+import ./helpers/reading { wanted }
 
 with test_tabs
 
-fn workshop_with_seven_ducks() -> BrowserTab {
-  tab = open_tab("/?workshop=open")
-  tab.set_frame_rate(2)
-  cast(tab, 1, :sop)
-  cast(tab, 2, :dab)
-  tab
+test "a pond that's set out and cast on becomes a friend's puzzle" {
+  tab = open_workshop(side: 7)
+  click_square(tab, 1, 1)
+  tab.click("Rocks")
+  click_square(tab, 4, 3)
+  click_square(tab, -1, 3)
+  cast(tab, 3, :dab)
+  expect pond_drawing(tab, 7) == "....... D.D.... ..D.... ..D.#.. ....D.. ....... ......."
+
+  friend = open_tab("/?challenge={copy_code(tab)}", browser: "friend")
+  expect poster_drawing(friend, 7) == "....... D.D.... ..D.... ..D.#.. ....D.. ....... ......."
+  expect friend.count(css(".choice")) == 4
+  cast(friend, 3, :dab)
+  wait(2s)
+  expect friend.is_visible(role(:img, "3 of 3 stars"))
 }
 
-fn poster_for(tab: BrowserTab, code: Str) -> Text {
-  tab.visit("/?challenge={code}")
-  wanted(tab)
+test "the workshop says why a series can't be a challenge" {
+  tab = open_workshop(side: 7)
+  tab.click("2")
+  cast(tab, 1, :eek)
+  expect tab.has_text(css(".workbench"), "has to end with some ducks")
+
+  // With its second and third syllables the same, this charm only moves the duck back and forth.
+  tab.click("Restart")
+  tab.click("3")
+  cast(tab, 3, :eek)
+  press_keys(tab, "1 d f a f d f a f d f a f w f")
+  expect tab.is_visible("Spells: 8") and tab.is_visible("Copy the link")
+  cast(tab, 1, :eek)
+  expect tab.is_visible("A challenge can have 8 spells at most.")
+    and not tab.is_visible("Copy the link")
 }
 
-fn is_refused(tab: BrowserTab, code: Str) -> Bool {
-  tab.visit("/?challenge={code}")
-  was_refused(tab)
-}
-
-test "a copied link opens its puzzle, and every shorter beginning of its code is refused" {
-  set_time_limit(2m)
-  tab = workshop_with_seven_ducks()
-  code = copy_code(tab)
-  tab.click("Try it yourself")
-  expect tab.address() == "/?challenge={code}"
-  expect poster_for(tab, code) == "7 ducks in 2 spells"
-  for size in 0..code.size { expect is_refused(tab, code[..size]) }
-}
-
-test "a copied link is refused if any one character becomes one that means something in a URL" {
-  set_time_limit(2m)
-  tab = workshop_with_seven_ducks()
-  code = copy_code(tab)
-  for at in 0..code.size {
-    // A percent sign can make one character of three, so it's tried everywhere.
-    for wrong in ["%", ["#", "&", "+", " ", "é"][at % 5]] {
-      expect is_refused(tab, "{code[..at]}{wrong}{code[at + 1..]}")
-    }
-  }
-}
-
-test "a challenge's new link and its old one have the same game" {
-  tab = workshop_with_seven_ducks()
-  tab.click("Try it yourself")
-  cast(tab, 1, :sop)
-  tab.visit("/?challenge=b..55.351.0718")
-  expect charms_cast(tab) == ["wad-eek-noo", "sop-eek-noo"]
-
-  // This one has the same start and the same first spell, but it's another puzzle.
-  tab.visit("/?challenge=b..55.351.0714")
-  expect tab.is_visible("A Challenge") and charms_cast(tab) == ["wad-eek-noo"]
-}
-
-test "links that were sent without a check open as they always have" {
-  tab = open_tab("/")
-  expect poster_for(tab, "b..55.351.0718") == "7 ducks in 2 spells"
-  expect poster_for(tab, "b..55.351.07") == "3 ducks in 1 spell"
+test "a friend's challenge can be solved, and then offers more ponds" {
+  tab = open_tab("/?challenge=5.21.22.345.1117")
+  tab.set_reduced_motion(true)
+  expect wanted(tab) == "4 ducks in 2 spells"
+  cast(tab, 2, :noo)
+  cast(tab, 2, :sop)
+  tab.click("More ponds")
+  expect tab.is_visible("Choose a pond")
 }

@@ -1,6 +1,6 @@
+// Playing the Pond of the Day and the wild ponds.
 import test_tabs { css, open_blank_tab, open_tab, role }
-import ./helpers/playing { cast, choose_pond, follow_hints }
-import ./helpers/reading { wanted, was_refused }
+import ./helpers/playing { choose_pond, follow_hints }
 import ./helpers/saves { progress_key }
 
 with test_tabs
@@ -40,19 +40,4 @@ test "a wild pond is the same for anyone who has its address, and leads on to an
   expect tab.is_visible(role(:img, "2 of 3 stars"))
   tab.click("Next pond")
   expect tab.is_visible("Number 42") and tab.name_of(css("#wanted")) != pictured
-}
-
-test "a friend's challenge can be solved, and then offers more ponds" {
-  tab = open_tab("/?challenge=5.21.22.345.1117")
-  tab.set_reduced_motion(true)
-  expect wanted(tab) == "4 ducks in 2 spells"
-  cast(tab, 2, :noo)
-  cast(tab, 2, :sop)
-  tab.click("More ponds")
-  expect tab.is_visible("Choose a pond")
-}
-
-test "a challenge that's cut short, or has no ducks to show, is refused" {
-  tab = open_tab(each("/?challenge=5.21.22.34", "/?challenge=5..22.34.13"))
-  expect was_refused(tab)
 }

@@ -1,10 +1,8 @@
 // Playing a flood.
 import test_tabs { css, open_blank_tab, open_tab, role }
 import ./helpers/canvases { pond_drawing, poster_drawing }
-import ./helpers/opening { open_with }
 import ./helpers/playing { follow_hints }
-import ./helpers/reading { charms_cast, rocks, title, wanted, was_refused }
-import ./helpers/saves { progress_key }
+import ./helpers/reading { charms_cast, rocks, title, wanted }
 
 with test_tabs
 
@@ -31,33 +29,6 @@ test "a flood has its grade's size, flock and par, and is the same in another br
   other.visit("/?flood={name}")
   expect pond_drawing(other, side) == pond and poster_drawing(other, side) == poster
   expect charms_cast(other) == charms_cast(tab)
-}
-
-test "a flood's address with no such grade or number gets the warning" {
-  tab = open_tab("/?flood={each("drizzle-0", "drizzle-101", "deluge", "storm-1", "")}")
-  expect was_refused(tab)
-}
-
-test "an address that also names another pond opens that one" {
-  (address, shown) = each(
-    ("lesson=2", "Four Square"),
-    ("day=2027-01-09", "Pond of the Day"),
-    ("wild=1", "A Wild Pond"),
-    ("challenge=5.21.22.345.1117", "A Challenge"),
-    ("workshop=open", "The Workshop"),
-  )
-
-  expect title(open_tab("/?{address}&flood=drizzle-1")) == shown
-}
-
-test "a flood's stars are saved beside the others, and aren't in the total at the top" {
-  saved = `{"best":{"One Too Many":3,"flood/deluge-10":1}}`
-  tab = open_with(progress_key, saved, "/?flood=deluge-1")
-  follow_hints(tab)
-  expect charms_cast(tab).size == 1 + 4 and tab.is_visible(role(:img, "2 of 3 stars"))
-  expect tab.is_visible(role(:img, "3 stars from lessons"))
-  expect tab.stored(:local, progress_key)
-    == `{"best":{"One Too Many":3,"flood/deluge-10":1,"flood/deluge-1":2}}`
 }
 
 test "Next pond leads to the grade's next flood that has no star, going round" {

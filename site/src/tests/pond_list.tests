@@ -1,9 +1,10 @@
 // Finding a flood, or a game that was left, in "Ponds".
 import test_tabs { BrowserTab, css, open_tab, role }
 import ../floods/flood { Flood, Grade }
+import ./helpers/canvases { pond_drawing, poster_drawing }
 import ./helpers/opening { open_with }
 import ./helpers/playing {
-  cast, cast_all, cast_by_keys, choose_grade, follow_hints, press_keys, solution,
+  cast, cast_all, cast_by_keys, choose_grade, choose_pond, follow_hints, pick, press_keys, solution,
 }
 import ./helpers/reading { begun, charms_cast, title }
 import ./helpers/saves { game_key, progress_key, saved_game }
@@ -210,4 +211,14 @@ test "Play on opens the flood that's just been solved at its start, with no hint
   expect charms_cast(tab).size == 1
   cast_all(tab, solution(:flood(Flood { grade: :drizzle, number: 40 })))
   expect tab.is_visible(role(:img, "3 of 3 stars"))
+}
+
+test "choosing another pond drops the half-made change, and draws the new rocks" {
+  tab = open_tab("/?lesson=11")
+  pick(tab, 5, :eek)
+  choose_pond(tab, "Mind the Rock")
+  expect not tab.is_visible(role(:dialog)) and tab.is_disabled("Cast")
+  expect tab.attribute(css(".tile:first-child"), "aria-pressed") == "true"
+  expect pond_drawing(tab, 5) == "..... ..#.. o.D.o .o.o. ....."
+  expect poster_drawing(tab, 5) == "..... ..#.. D...D .D.D. ....."
 }

@@ -1,9 +1,11 @@
+// Winning, and the stars that a win earns and saves. hints.tests has what a hint costs.
 import test_tabs { css, open_tab, role, wait }
-import ../lessons/book { lessons }
 import ../rules/charm { Syllable }
-import ./helpers/canvases { pond_drawing, poster_drawing }
-import ./helpers/playing { cast, cast_all, choose_pond, pick }
-import ./helpers/reading { charms_cast, was_refused }
+import ./helpers/canvases { poster_drawing }
+import ./helpers/opening { open_with }
+import ./helpers/playing { cast, follow_hints }
+import ./helpers/reading { charms_cast }
+import ./helpers/saves { progress_key }
 
 with test_tabs
 
@@ -59,33 +61,12 @@ test "two tabs each keep the stars that the other earns" {
     and other.is_visible(role(:img, "6 stars from lessons"))
 }
 
-test "choosing another pond drops the half-made change, and draws the new rocks" {
-  tab = open_tab("/?lesson=11")
-  pick(tab, 5, :eek)
-  choose_pond(tab, "Mind the Rock")
-  expect not tab.is_visible(role(:dialog)) and tab.is_disabled("Cast")
-  expect tab.attribute(css(".tile:first-child"), "aria-pressed") == "true"
-  expect pond_drawing(tab, 5) == "..... ..#.. o.D.o .o.o. ....."
-  expect poster_drawing(tab, 5) == "..... ..#.. D...D .D.D. ....."
-}
-
-test "a mistyped address says so, and opens a lesson anyway" {
-  tab = open_tab(each("/?lesson=0", "/?lesson=25", "/?lesson=duck", "/?wild=0", "/?day=2027-02-30"))
-  expect was_refused(tab)
-}
-
-test "every lesson can be played through with the page's own buttons" {
-  set_time_limit(4m)
-  tab = open_tab("/")
-  tab.set_reduced_motion(true)
-  tab.set_frame_rate(2)
-  for number, lesson in lessons {
-    if number > 0 { tab.click("Next pond") }
-    cast_all(tab, lesson.puzzle().recipe.changes())
-  }
-
-  expect tab.is_visible(role(:img, "72 stars from lessons"))
-  expect tab.has_text(css(".remark"), "That’s the last lesson")
-  tab.click("Next pond")
-  expect tab.is_visible("A Wild Pond")
+test "a flood's stars are saved beside the others, and aren't in the total at the top" {
+  saved = `{"best":{"One Too Many":3,"flood/deluge-10":1}}`
+  tab = open_with(progress_key, saved, "/?flood=deluge-1")
+  follow_hints(tab)
+  expect charms_cast(tab).size == 1 + 4 and tab.is_visible(role(:img, "2 of 3 stars"))
+  expect tab.is_visible(role(:img, "3 stars from lessons"))
+  expect tab.stored(:local, progress_key)
+    == `{"best":{"One Too Many":3,"flood/deluge-10":1,"flood/deluge-1":2}}`
 }

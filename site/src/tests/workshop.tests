@@ -1,28 +1,10 @@
-import test_tabs { css, open_tab, role, wait }
-import ./helpers/canvases { pond_drawing, poster_drawing }
+import test_tabs { css, open_tab }
 import ./helpers/opening { open_workshop }
-import ./helpers/playing { cast, choose_pond, click_square, copy_code, pick, press_keys, steer }
+import ./helpers/playing { cast, choose_pond, click_square, pick, steer }
 import ./helpers/reading { charms_cast, ducks, tally }
 import ./helpers/saves { workshop_key }
 
 with test_tabs
-
-test "a pond that's set out and cast on becomes a friend's puzzle" {
-  tab = open_workshop(side: 7)
-  click_square(tab, 1, 1)
-  tab.click("Rocks")
-  click_square(tab, 4, 3)
-  click_square(tab, -1, 3)
-  cast(tab, 3, :dab)
-  expect pond_drawing(tab, 7) == "....... D.D.... ..D.... ..D.#.. ....D.. ....... ......."
-
-  friend = open_tab("/?challenge={copy_code(tab)}", browser: "friend")
-  expect poster_drawing(friend, 7) == "....... D.D.... ..D.... ..D.#.. ....D.. ....... ......."
-  expect friend.count(css(".choice")) == 4
-  cast(friend, 3, :dab)
-  wait(2s)
-  expect friend.is_visible(role(:img, "3 of 3 stars"))
-}
 
 test "the pond can't be rearranged under a spell, or in a lesson" {
   tab = open_workshop(side: 7)
@@ -77,23 +59,6 @@ test "the arrow keys and Space set out ducks too" {
   expect ducks(tab) == "The pond, with 3 ducks at row 1 column 5, row 2 column 3, row 4 column 4"
   tab.click("Back to one duck")
   expect tally(tab) == "1 duck"
-}
-
-test "the workshop says why a series can't be a challenge" {
-  tab = open_workshop(side: 7)
-  tab.click("2")
-  cast(tab, 1, :eek)
-  expect tab.has_text(css(".workbench"), "has to end with some ducks")
-
-  // With its second and third syllables the same, this charm only moves the duck back and forth.
-  tab.click("Restart")
-  tab.click("3")
-  cast(tab, 3, :eek)
-  press_keys(tab, "1 d f a f d f a f d f a f w f")
-  expect tab.is_visible("Spells: 8") and tab.is_visible("Copy the link")
-  cast(tab, 1, :eek)
-  expect tab.is_visible("A challenge can have 8 spells at most.")
-    and not tab.is_visible("Copy the link")
 }
 
 test "a tab that was left open doesn't save its old pond over another tab's work" {
