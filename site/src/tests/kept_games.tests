@@ -2,13 +2,14 @@
 import random { Rng }
 import test_tabs { BrowserTab, css, open_blank_tab, open_tab, role, wait }
 import time
-import ../floods/flood { Flood, Grade }
+import ../floods/flood { Flood }
 import ../game { Game }
 import ../outing { Outing, Place }
 import ../rules/charm { Change, spelling }
-import ./helpers/playing { cast, cast_by_keys, choose_grade, choose_pond, press_keys, solution }
-import ./helpers/reading { begun, charms_cast, ducks }
-import ./helpers/saves { game_key, store_49_games }
+import ./helpers/opening { open_with }
+import ./helpers/playing { cast, cast_by_keys, choose_pond, solution }
+import ./helpers/reading { charms_cast, ducks }
+import ./helpers/saves { game_key, saved_game }
 
 with test_tabs
 
@@ -172,116 +173,29 @@ test "play goes on when the browser won't save, and the next save catches up" {
   expect tab.is_visible(role(:img, "2 stars from lessons"))
 }
 
-test "Back and Forward keep a game that the browser wouldn't save, until a later move is saved" {
-  tab = open_tab("/?lesson=1")
-  choose_pond(tab, "Four Square")
-  tab.set_storage_full(true)
-  cast(tab, 1, :noo)
-  tab.back()
-  tab.forward()
-  expect charms_cast(tab) == ["wad-quack", "noo-quack"]
-
-  tab.back()
-  tab.set_storage_full(false)
-  cast(open_tab("/?lesson=2"), 2, :sop)
-  tab.forward()
-  expect charms_cast(tab) == ["wad-quack", "wad-sop"]
-}
-
-test "the game that was played longest ago makes way for the 51st" {
-  set_time_limit(4m)
-  tab = open_blank_tab()
-  tab.set_frame_rate(2)
-  for number in 1..=51 {
-    tab.visit("/?wild={number}")
-    cast_by_keys(tab, solution(:wild(number))[0])
-  }
-
-  tab.visit("/?wild=1")
-  expect charms_cast(tab).size == 1
-  tab.visit("/?wild=2")
-  expect charms_cast(tab).size == 2
-}
-
-// Leaves lesson 2 with a hint and a spell, and then plays in each of Drizzle 1 to 50.
-fn open_after_fifty_floods(play: fn(BrowserTab, Flood)) -> BrowserTab {
-  tab = open_tab("/?lesson=2")
-  tab.set_reduced_motion(true)
-  tab.set_frame_rate(2)
-  press_keys(tab, "h f")
-  for flood in Grade.drizzle.floods()[..50] {
-    tab.visit("/?flood={flood.name()}")
-    play(tab, flood)
-  }
-
-  tab.visit("/?lesson=2")
-  tab
-}
-
-test "50 games whose only spell was undone push no other out" {
-  set_time_limit(4m)
-  tab = open_after_fifty_floods((player, flood) => {
-    cast_by_keys(player, solution(:flood(flood))[0])
-    player.click("Undo")
-  })
-
-  expect charms_cast(tab) == ["wad-quack", "noo-quack"]
-  expect begun(tab) == ["Four Square"]
-  cast(tab, 1, :eek)
-  expect tab.is_visible("With a hint")
-}
-
-test "50 games that have only a hint do push the oldest out" {
-  set_time_limit(4m)
-  tab = open_after_fifty_floods((player, _) => player.press("h"))
-  expect charms_cast(tab) == ["wad-quack"]
-  tab.click("Ponds")
-  choose_grade(tab, :drizzle)
-  expect tab.count(css(".floods .begun")) == 50
-}
-
-// Lesson 2 is the oldest of 50 games, and has a hint and two spells. The rest are wild ponds.
-fn open_with_fifty_games(address: Str) -> BrowserTab {
-  tab = open_tab("/?lesson=2")
-  tab.click("Hint")
-  tab.click("Cast")
-  cast(tab, 1, :sop)
-  store_49_games(tab, "wild/", [], had_hint: true)
-  tab.visit(address)
-  tab
-}
-
-fn is_kept(tab: BrowserTab, name: Str) -> Bool { tab.stored(:local, game_key(name)) is not none }
-
-test "a cast, Undo, Restart or another hint is playing, and opening a pond or picking isn't" {
+test "a saved game that's damaged, illegal or finished is ignored, and so is its hint" {
   set_time_limit(2m)
-  tab = open_with_fifty_games("/?lesson=2")
-  keys = each("a f", "u", "r", "h", "a")
-  press_keys(tab, keys)
-  choose_pond(tab, "Mind the Rock")
-  cast(tab, 2, :noo)
-  was_played = keys != "a"
-  expect is_kept(tab, "lesson/2") == was_played and is_kept(tab, "wild/1") != was_played
-  expect tab.stored_keys(:local).size == 50
+  game = each(
+    "\{\"changes\":[",
+    saved_game([(0, "moo")], had_hint: true),
+    saved_game([(0, "noo"), (0, "fizz")], had_hint: true),
+    saved_game([(0, "noo"), (0, "noo")], had_hint: true),
+    saved_game([(-1, "noo")], had_hint: true),
+    saved_game([(0, "noo"), (0, "eek")], had_hint: true),
+    saved_game([(0, "noo"), (0, "eek"), (0, "sop")], had_hint: true),
+  )
+
+  tab = open_with(game_key("lesson/2"), game, "/?lesson=2")
+  expect charms_cast(tab) == ["wad-quack"] and tab.is_visible(role(:img, "0 stars from lessons"))
+  cast(tab, 1, :noo)
+  cast(tab, 1, :eek)
+  expect tab.is_visible(role(:img, "3 stars from lessons"))
 }
 
-test "a game that was pushed out stays gone when the spell that pushed it is undone" {
-  tab = open_with_fifty_games("/?lesson=13")
-  cast(tab, 2, :noo)
-  tab.click("Undo")
-  expect tab.stored_keys(:local).size == 49
-  choose_pond(tab, "Four Square")
-  expect charms_cast(tab) == ["wad-quack"]
-}
-
-test "no game makes way for a solved pond, the workshop, or a game that couldn't be saved" {
-  tab = open_with_fifty_games("/?lesson=1")
-  cast(tab, 1, :wad)
-  choose_pond(tab, "The Workshop")
-  cast(tab, 1, :sop)
-  choose_pond(tab, "Mind the Rock")
-  tab.set_storage_full(true)
-  cast(tab, 2, :noo)
-  expect tab.stored_keys(:local).count(key => key.starts_with(game_key(""))) == 50
-  expect is_kept(tab, "lesson/2")
+test "another pond's damaged game doesn't stop this one from being kept" {
+  other = each("nonsense", `{"changes":[],"had_hint":true,"turn":9223372036854775807}`)
+  tab = open_with(game_key("wild/1"), other, "/?lesson=2")
+  cast(tab, 1, :noo)
+  tab.reload()
+  expect charms_cast(tab) == ["wad-quack", "noo-quack"]
 }

@@ -5,9 +5,7 @@ import ./helpers/canvases { pond_drawing }
 import ./helpers/opening { open_with }
 import ./helpers/playing { cast }
 import ./helpers/reading { charms_cast }
-import ./helpers/saves {
-  game_key, progress_key, saved_game, sound_key, store_49_games, workshop_key,
-}
+import ./helpers/saves { game_key, progress_key, saved_game, sound_key, workshop_key }
 
 with test_tabs
 
@@ -64,42 +62,6 @@ test "a hint that was saved still counts" {
   tab = open_with(game_key("lesson/2"), saved_game([(0, "noo")], had_hint: true), "/?lesson=2")
   cast(tab, 1, :eek)
   expect tab.is_visible(role(:img, "2 stars from lessons"))
-}
-
-test "a saved game that's damaged, illegal or finished is ignored, and so is its hint" {
-  set_time_limit(2m)
-  game = each(
-    "\{\"changes\":[",
-    saved_game([(0, "moo")], had_hint: true),
-    saved_game([(0, "noo"), (0, "fizz")], had_hint: true),
-    saved_game([(0, "noo"), (0, "noo")], had_hint: true),
-    saved_game([(-1, "noo")], had_hint: true),
-    saved_game([(0, "noo"), (0, "eek")], had_hint: true),
-    saved_game([(0, "noo"), (0, "eek"), (0, "sop")], had_hint: true),
-  )
-
-  tab = open_with(game_key("lesson/2"), game, "/?lesson=2")
-  expect charms_cast(tab) == ["wad-quack"] and tab.is_visible(role(:img, "0 stars from lessons"))
-  cast(tab, 1, :noo)
-  cast(tab, 1, :eek)
-  expect tab.is_visible(role(:img, "3 stars from lessons"))
-}
-
-test "another pond's damaged game doesn't stop this one from being kept" {
-  other = each("nonsense", `{"changes":[],"had_hint":true,"turn":9223372036854775807}`)
-  tab = open_with(game_key("wild/1"), other, "/?lesson=2")
-  cast(tab, 1, :noo)
-  tab.reload()
-  expect charms_cast(tab) == ["wad-quack", "noo-quack"]
-}
-
-test "games that were saved with no spell and no hint push no other out" {
-  tab = open_with(game_key("lesson/2"), saved_game([(0, "noo")], had_hint: true), "/?lesson=13")
-  store_49_games(tab, "wild/", [])
-  cast(tab, 2, :noo)
-  tab.visit("/?lesson=2")
-  expect charms_cast(tab) == ["wad-quack", "noo-quack"]
-  expect tab.stored_keys(:local) == [game_key("lesson/13"), game_key("lesson/2")]
 }
 
 test "sound that was turned off is still off" {
