@@ -1,5 +1,4 @@
-// Which pond an address opens, and which addresses are refused. pinned_puzzles.tests has the
-// puzzles.
+// Which pond an address opens, and which addresses are refused.
 import test_tabs { BrowserTab, open_tab }
 import ./helpers/playing { cast, copy_code }
 import ./helpers/reading { charms_cast, title, wanted, was_refused }

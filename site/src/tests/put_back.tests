@@ -1,77 +1,28 @@
-// Whatever someone does in the workshop, what they've made there isn't lost.
-import random { Rng }
-import test_tabs { BrowserTab, css, open_blank_tab, open_tab }
-import ../rules/arranging { Piece }
-import ../rules/charm { Syllable }
-import ../state/keys { key_for }
-import ./helpers/playing { cast, choose_pond, press_keys, steer }
+// What "Put it back" restores in the workshop.
+import random
+import test_tabs { open_blank_tab, open_tab }
+import ./helpers/opening { open_workshop }
+import ./helpers/playing { cast, choose_pond, click_square, press_keys, steer }
 import ./helpers/reading { charms_cast, ducks }
 import ./helpers/saves { workshop_key }
+import ./helpers/workshop_moves { drawn_moves, make, work }
 
 with test_tabs
 
-type Move =
-  | place(Piece, reach: Int)
-  | cast(Syllable)
-  | undo
-  | restart
-  | resize(side: Int)
-  | lengthen
-  | clear
+test "ducks and rocks that went with a smaller pond, or the eraser, can be put back" {
+  tab = open_workshop(side: 7)
+  click_square(tab, 0, 0)
+  tab.click("15")
+  tab.click("Rocks")
+  steer(tab, "left left left left left left space")
 
-// Every kind of move, in a drawn order. Opening tabs is slow, so each test takes a few long walks
-// in place of many short ones.
-fn drawn_moves(edit rng: Rng) -> List<Move> {
-  var moves: List<Move> = [:lengthen, :clear, :clear, :resize(7), :resize(9), :resize(15)]
-  for _ in 0..4 {
-    moves.extend([:place(:duck, rng.below(8)), :place(:rock, rng.below(8)), :undo, :restart])
-    moves.push(:cast(Syllable.all[rng.below(9)]))
-  }
-
-  rng.shuffle(edit moves)
-  moves
-}
-
-// A move that the page doesn't offer just now does nothing.
-fn make(tab: BrowserTab, move: Move) {
-  can_arrange = tab.count(css(".placer")) == 1
-  match move {
-    :place(piece, reach) => if can_arrange {
-      // The cursor starts from the middle again once the focus has left the pond.
-      tab.focus(css(".placer"))
-      tab.click(if piece == :duck { "Ducks" } else { "Rocks" })
-      steer(tab, "right ".repeat(reach + 1))
-      tab.press("space")
-    }
-    :cast(syllable) => press_keys(tab, "{key_for(syllable)} f")
-    :undo => tab.press("u")
-    :restart => tab.press("r")
-    :resize(side) => if can_arrange { tab.click("{side}") }
-    :lengthen => if can_arrange { tab.click("5") }
-    :clear => if can_arrange { tab.click("Back to one duck") }
-  }
-}
-
-// The ducks and spells that are shown, and the saved code, which has the rocks and the size too.
-fn work(tab: BrowserTab) -> (Text, List<Text>, Text?) {
-  (ducks(tab), charms_cast(tab), tab.stored(:local, workshop_key))
-}
-
-test "moves that are spread over two tabs leave the same work as they do in one" {
-  set_time_limit(4m)
-  var rng = random.new(each(1..=3))
-  tabs = [open_tab("/?workshop=open"), open_tab("/?workshop=open")]
-  alone = open_tab("/?workshop=open", browser: "alone")
-  at_lesson = open_tab("/?lesson=4")
-  lesson = ducks(at_lesson)
-  for move in drawn_moves(edit rng) {
-    make(tabs[rng.below(2)], move)
-    make(alone, move)
-    for tab in tabs { expect work(tab) == work(alone) }
-  }
-
-  expect ducks(at_lesson) == lesson
-  expect work(open_tab("/?workshop=open")) == work(alone)
+  made = `"f.27.4477.351."`
+  expect tab.stored(:local, workshop_key) == made
+  tab.click(each("7", "Back to one duck"))
+  tab.click("15")
+  expect tab.stored(:local, workshop_key) != made
+  tab.click("Put it back")
+  expect tab.stored(:local, workshop_key) == made and tab.is_disabled("Put it back")
 }
 
 test "the work as it stood after the last piece or spell can be put back, whatever came after" {
@@ -102,6 +53,14 @@ test "putting a pond back can't erase what another tab has made since" {
   make(one, :clear)
   one.click("Put it back")
   expect ducks(other) == "The pond, with 2 ducks at row 6 column 6, row 6 column 8"
+}
+
+test "a lesson's game doesn't come into the workshop to be put back" {
+  tab = open_tab("/?lesson=13")
+  cast(tab, 2, :noo)
+  choose_pond(tab, "The Workshop")
+  expect ducks(tab) == "The pond, with 1 duck at row 6 column 6"
+  expect charms_cast(tab) == ["wad-eek-noo"] and tab.is_disabled("Put it back")
 }
 
 test "whichever pond came before, only the workshop's own work can be put back" {

@@ -1,8 +1,8 @@
+// Setting out the workshop's pond, which is still there on the next visit.
 import test_tabs { css, open_tab }
 import ./helpers/opening { open_workshop }
-import ./helpers/playing { cast, choose_pond, click_square, pick, steer }
+import ./helpers/playing { cast, click_square, pick, steer }
 import ./helpers/reading { charms_cast, ducks, tally }
-import ./helpers/saves { workshop_key }
 
 with test_tabs
 
@@ -59,39 +59,4 @@ test "the arrow keys and Space set out ducks too" {
   expect ducks(tab) == "The pond, with 3 ducks at row 1 column 5, row 2 column 3, row 4 column 4"
   tab.click("Back to one duck")
   expect tally(tab) == "1 duck"
-}
-
-test "a tab that was left open doesn't save its old pond over another tab's work" {
-  (left_open, busy) = (open_workshop(side: 7), open_workshop(side: 7))
-  click_square(busy, 0, 0)
-  cast(busy, 3, :sop)
-  cast(left_open, 1, :dab)
-  busy.reload()
-  expect charms_cast(busy) == ["wad-eek-noo", "wad-eek-sop", "dab-eek-sop"]
-  busy.click("Restart")
-  expect ducks(busy) == "The pond, with 2 ducks at row 1 column 1, row 4 column 4"
-}
-
-test "ducks and rocks that went with a smaller pond, or the eraser, can be put back" {
-  tab = open_workshop(side: 7)
-  click_square(tab, 0, 0)
-  tab.click("15")
-  tab.click("Rocks")
-  steer(tab, "left left left left left left space")
-
-  made = `"f.27.4477.351."`
-  expect tab.stored(:local, workshop_key) == made
-  tab.click(each("7", "Back to one duck"))
-  tab.click("15")
-  expect tab.stored(:local, workshop_key) != made
-  tab.click("Put it back")
-  expect tab.stored(:local, workshop_key) == made and tab.is_disabled("Put it back")
-}
-
-test "a lesson's game doesn't come into the workshop to be put back" {
-  tab = open_tab("/?lesson=13")
-  cast(tab, 2, :noo)
-  choose_pond(tab, "The Workshop")
-  expect ducks(tab) == "The pond, with 1 duck at row 6 column 6"
-  expect charms_cast(tab) == ["wad-eek-noo"] and tab.is_disabled("Put it back")
 }
