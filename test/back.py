@@ -105,6 +105,18 @@ def no_picked_syllable_or_old_list_of_ponds_comes_back(browser):
     expect(lambda: tab.texts("dialog, #cast:enabled"), [])
 
 
+def a_dialog_closes_at_a_puzzle_and_stays_open_at_the_workshop(browser):
+    tab = Tab(browser, "?lesson=2")
+    tab.press("1wf")
+    tab.choose_pond("?workshop=open")
+    tab.click("[aria-label='How to play']")
+    tab.go(-1)
+    expect(lambda: (tab.charms_cast(), tab.texts("dialog h2")), (["wad-quack", "noo-quack"], []))
+    tab.click("[aria-label='How to play']")
+    tab.go(1)
+    expect(lambda: tab.texts("hgroup h2, dialog h2"), ["The Workshop", "How to play"])
+
+
 def a_game_that_made_way_for_others_stays_gone(browser):
     tab = Tab(browser, "?lesson=2")
     tab.press("1wf")
@@ -152,6 +164,7 @@ run_tests(
     every_pond_in_the_history_opens_as_it_was_last_left,
     a_jump_to_the_same_address_opens_a_solved_pond_at_its_start,
     no_picked_syllable_or_old_list_of_ponds_comes_back,
+    a_dialog_closes_at_a_puzzle_and_stays_open_at_the_workshop,
     a_game_that_made_way_for_others_stays_gone,
     a_game_that_could_not_be_saved_is_not_lost,
     turning_to_another_tab_and_back_changes_no_game,

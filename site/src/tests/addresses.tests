@@ -1,9 +1,27 @@
 // Which pond an address opens, and which addresses are refused.
-import test_tabs { BrowserTab, open_tab }
+import test_tabs { BrowserTab, css, open_tab }
 import ./helpers/playing { cast, copy_code }
 import ./helpers/reading { charms_cast, title, wanted, was_refused }
 
 with test_tabs
+
+test "of two kinds of pond in one address, the same one wins whichever is written first" {
+  kinds = [
+    ("lesson=2", "Four Square"),
+    ("day=2027-01-09", "Pond of the Day"),
+    ("wild=1", "A Wild Pond"),
+    ("challenge=b..55.351.0718", "A Challenge"),
+    ("workshop=open", "The Workshop"),
+    ("flood=drizzle-1", "Drizzle 1"),
+  ]
+
+  rank = each(0..5)
+  ((winner, shown), (loser, _)) = (kinds[rank], kinds[rank + 1])
+  tab = open_tab("/?{winner}&{loser}")
+  expect title(tab) == shown
+  tab.visit("/?{loser}&{winner}")
+  expect title(tab) == shown
+}
 
 test "an address that also names another pond opens that one" {
   (address, shown) = each(
@@ -17,8 +35,30 @@ test "an address that also names another pond opens that one" {
   expect title(open_tab("/?{address}&flood=drizzle-1")) == shown
 }
 
+test "the workshop's address needs no value" {
+  expect title(open_tab("/?workshop=")) == "The Workshop"
+}
+
+test "an address that names no kind of pond opens a lesson, with no warning" {
+  tab = open_tab("/?duck=1")
+  expect title(tab) == "One Too Many" and tab.count(css(".toast")) == 0
+}
+
+test "a mistyped pond is refused, even if the address has a good one after it" {
+  expect was_refused(open_tab("/?lesson=duck&flood=drizzle-1"))
+}
+
 test "a mistyped address says so, and opens a lesson anyway" {
-  tab = open_tab(each("/?lesson=0", "/?lesson=25", "/?lesson=duck", "/?wild=0", "/?day=2027-02-30"))
+  tab = open_tab(
+    each(
+      "/?lesson=0",
+      "/?lesson=25",
+      "/?lesson=duck",
+      "/?wild=0",
+      "/?wild=1000000",
+      "/?day=2027-02-30",
+    )
+  )
   expect was_refused(tab)
 }
 

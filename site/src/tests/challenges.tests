@@ -4,6 +4,7 @@ import ./helpers/canvases { pond_drawing, poster_drawing }
 import ./helpers/opening { open_workshop }
 import ./helpers/playing { cast, click_square, copy_code, press_keys }
 import ./helpers/reading { wanted }
+import ./helpers/saves { progress_key }
 
 with test_tabs
 
@@ -49,4 +50,14 @@ test "a friend's challenge can be solved, and then offers more ponds" {
   cast(tab, 2, :sop)
   tab.click("More ponds")
   expect tab.is_visible("Choose a pond")
+}
+
+test "a challenge that's solved under par earns three stars, and saves none" {
+  tab = open_tab("/?challenge=5..22.45.1315")
+  tab.set_reduced_motion(true)
+  expect wanted(tab) == "2 ducks in 2 spells"
+  press_keys(tab, "1 a f")
+  expect tab.is_visible("1 spell, with a par of 2") and tab.is_visible(role(:img, "3 of 3 stars"))
+  expect tab.stored(:local, progress_key) is none
+  expect tab.is_visible("More ponds") and not tab.is_visible("Next pond")
 }

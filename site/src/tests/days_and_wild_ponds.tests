@@ -1,6 +1,7 @@
 // Playing the Pond of the Day and the wild ponds.
 import test_tabs { css, open_blank_tab, open_tab, role }
-import ./helpers/playing { choose_pond, follow_hints }
+import ./helpers/playing { choose_pond, follow_hints, press_keys }
+import ./helpers/reading { title, wanted }
 import ./helpers/saves { progress_key }
 
 with test_tabs
@@ -40,4 +41,14 @@ test "a wild pond is the same for anyone who has its address, and leads on to an
   expect tab.is_visible(role(:img, "2 of 3 stars"))
   tab.click("Next pond")
   expect tab.is_visible("Number 42") and tab.name_of(css("#wanted")) != pictured
+}
+
+test "the last wild pond saves no stars, and leads round to the first" {
+  tab = open_tab("/?wild=999999")
+  tab.set_reduced_motion(true)
+  expect wanted(tab) == "15 ducks in 3 spells"
+  press_keys(tab, "h f h f h f")
+  expect tab.is_visible(role(:img, "2 of 3 stars")) and tab.stored(:local, progress_key) is none
+  tab.click("Next pond")
+  expect title(tab) == "A Wild Pond" and tab.is_visible("Number 1")
 }

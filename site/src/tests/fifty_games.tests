@@ -69,6 +69,18 @@ test "games that were saved with no spell and no hint push no other out" {
   expect tab.stored_keys(:local) == [game_key("lesson/13"), game_key("lesson/2")]
 }
 
+test "an illegal game is one of the 50 though it isn't begun, and an unreadable one is neither" {
+  (change, marked) = each(((7, "noo"), "Mind the Rock"), ((0, "moo"), "Four Square, Mind the Rock"))
+
+  tab = open_tab("/?lesson=2")
+  press_keys(tab, "1 w f")
+  store_49_games(tab, "flood/drizzle-", [change])
+  tab.visit("/?lesson=13")
+  press_keys(tab, "2 w f")
+  expect begun(tab).join(", ") == marked and begun(tab, :drizzle).is_empty()
+  expect is_kept(tab, "lesson/2") == (change.1 == "moo")
+}
+
 // Lesson 2 is the oldest of 50 games, and has a hint and two spells. The rest are wild ponds.
 fn open_with_fifty_games(address: Str) -> BrowserTab {
   tab = open_tab("/?lesson=2")

@@ -1,6 +1,6 @@
 // The browser's Back and Forward. test/back.py has what needs a real back/forward cache.
-import test_tabs { open_tab }
-import ./helpers/playing { cast, choose_pond }
+import test_tabs { open_tab, role }
+import ./helpers/playing { cast, choose_pond, press_keys }
 import ./helpers/reading { charms_cast }
 
 with test_tabs
@@ -19,4 +19,16 @@ test "Back and Forward keep a game that the browser wouldn't save, until a later
   cast(open_tab("/?lesson=2"), 2, :sop)
   tab.forward()
   expect charms_cast(tab) == ["wad-quack", "wad-sop"]
+}
+
+test "Back to a puzzle closes an open dialog, and Forward to the workshop leaves it open" {
+  tab = open_tab("/?lesson=2")
+  press_keys(tab, "1 w f")
+  choose_pond(tab, "The Workshop")
+  tab.click("How to play")
+  tab.back()
+  expect charms_cast(tab) == ["wad-quack", "noo-quack"] and not tab.is_visible(role(:dialog))
+  tab.click("How to play")
+  tab.forward()
+  expect tab.title() == "The Workshop · Too Many Ducks" and tab.is_visible(role(:dialog))
 }

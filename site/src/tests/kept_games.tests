@@ -7,8 +7,8 @@ import ../game { Game }
 import ../outing { Outing, Place }
 import ../rules/charm { Change, spelling }
 import ./helpers/opening { open_with }
-import ./helpers/playing { cast, cast_by_keys, choose_pond, solution }
-import ./helpers/reading { charms_cast, ducks }
+import ./helpers/playing { cast, cast_by_keys, choose_pond, press_keys, solution }
+import ./helpers/reading { begun, charms_cast, ducks }
 import ./helpers/saves { game_key, saved_game }
 
 with test_tabs
@@ -171,6 +171,18 @@ test "play goes on when the browser won't save, and the next save catches up" {
   tab.reload()
   cast(tab, 1, :eek)
   expect tab.is_visible(role(:img, "2 stars from lessons"))
+}
+
+test "a game that the browser wouldn't save is begun, and opens from Ponds, until a reload" {
+  tab = open_tab("/?lesson=2")
+  tab.set_storage_full(true)
+  press_keys(tab, "h f")
+  choose_pond(tab, "Now You See Them")
+  expect begun(tab) == ["Four Square"]
+  choose_pond(tab, "Four Square")
+  expect charms_cast(tab) == ["wad-quack", "noo-quack"] and tab.count(css(".toast")) == 0
+  tab.reload()
+  expect charms_cast(tab) == ["wad-quack"]
 }
 
 test "a saved game that's damaged, illegal or finished is ignored, and so is its hint" {

@@ -181,6 +181,16 @@ test "a flood that has made way for 50 later games isn't begun" {
   expect charms_cast(tab).size == 1
 }
 
+test "choosing another pond drops the half-made change, and draws the new rocks" {
+  tab = open_tab("/?lesson=11")
+  pick(tab, 5, :eek)
+  choose_pond(tab, "Mind the Rock")
+  expect not tab.is_visible(role(:dialog)) and tab.is_disabled("Cast")
+  expect tab.attribute(css(".tile:first-child"), "aria-pressed") == "true"
+  expect pond_drawing(tab, 5) == "..... ..#.. o.D.o .o.o. ....."
+  expect poster_drawing(tab, 5) == "..... ..#.. D...D .D.D. ....."
+}
+
 // Every Drizzle has three stars, except 40 and 60, which have two.
 fn open_near_the_end(address: Str) -> BrowserTab {
   stars = Grade.drizzle.floods().map(flood => {
@@ -213,12 +223,11 @@ test "Play on opens the flood that's just been solved at its start, with no hint
   expect tab.is_visible(role(:img, "3 of 3 stars"))
 }
 
-test "choosing another pond drops the half-made change, and draws the new rocks" {
-  tab = open_tab("/?lesson=11")
-  pick(tab, 5, :eek)
-  choose_pond(tab, "Mind the Rock")
-  expect not tab.is_visible(role(:dialog)) and tab.is_disabled("Cast")
-  expect tab.attribute(css(".tile:first-child"), "aria-pressed") == "true"
-  expect pond_drawing(tab, 5) == "..... ..#.. o.D.o .o.o. ....."
-  expect poster_drawing(tab, 5) == "..... ..#.. D...D .D.D. ....."
+test "a solved flood's own link, unlike Play on, leaves the win on the screen" {
+  tab = open_near_the_end("/?flood=drizzle-40")
+  follow_hints(tab)
+  tab.click("More ponds")
+  choose_grade(tab, :drizzle)
+  tab.click(css(".floods a:nth-child(40)"))
+  expect tab.is_visible("Just enough ducks!") and not tab.is_visible(role(:dialog))
 }

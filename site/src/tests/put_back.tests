@@ -3,7 +3,7 @@ import random
 import test_tabs { open_blank_tab, open_tab }
 import ./helpers/opening { open_workshop }
 import ./helpers/playing { cast, choose_pond, click_square, press_keys, steer }
-import ./helpers/reading { charms_cast, ducks }
+import ./helpers/reading { charms_cast, ducks, rocks }
 import ./helpers/saves { workshop_key }
 import ./helpers/workshop_moves { drawn_moves, make, work }
 
@@ -23,6 +23,22 @@ test "ducks and rocks that went with a smaller pond, or the eraser, can be put b
   expect tab.stored(:local, workshop_key) != made
   tab.click("Put it back")
   expect tab.stored(:local, workshop_key) == made and tab.is_disabled("Put it back")
+}
+
+test "undone spells can be put back until a whisper, and an erased whisper until a reload" {
+  tab = open_workshop()
+  press_keys(tab, "3 x f 1 q f u u")
+  tab.click("Put it back")
+  expect charms_cast(tab) == ["wad-eek-noo", "wad-eek-sop", "fizz-eek-sop"]
+
+  tab.press("r")
+  tab.click("7")
+  press_keys(tab, "1 z g")
+  expect charms_cast(tab) == ["glub-eek-noo"] and tab.is_disabled("Put it back")
+  tab.click("Back to one duck")
+  expect charms_cast(tab) == ["wad-eek-noo"] and tab.is_enabled("Put it back")
+  tab.reload()
+  expect tab.is_disabled("Put it back") and rocks(tab) == "7 by 7, with no rocks"
 }
 
 test "the work as it stood after the last piece or spell can be put back, whatever came after" {

@@ -4,7 +4,7 @@ import random { Rng }
 import test_tabs { BrowserTab, css, role, wait }
 import ./helpers/opening { Screen, open_on }
 import ./helpers/playing { press_keys }
-import ./helpers/reading { charms_cast }
+import ./helpers/reading { charms_cast, title }
 import ./helpers/saves { game_key, progress_key }
 
 with test_tabs
@@ -35,10 +35,10 @@ fn press_at(tab: BrowserTab, spot: Spot) {
 }
 
 // Wins lesson 1 on a phone, and taps the end of "Next pond" that lesson 2's Hint will be under.
-fn tap_next_pond() -> (BrowserTab, Spot) {
+fn tap_next_pond(across: F64 = 0.9) -> (BrowserTab, Spot) {
   tab = open_on(phone, "/?lesson=1")
   press_keys(tab, "1 a f")
-  spot = spot_on(tab, "Next pond", 0.9, true)
+  spot = spot_on(tab, "Next pond", across, true)
   press_at(tab, spot)
   (tab, spot)
 }
@@ -52,6 +52,14 @@ test "a second tap on Next pond takes no hint" {
   expect tab.is_visible("Four Square") and not has_advice(tab)
   press_keys(tab, "1 w f 1 d f")
   expect tab.is_visible(role(:img, "3 of 3 stars"))
+}
+
+test "a tap that's 20 pixels away is on the same spot, and one that's 30 away isn't" {
+  (left, takes_hint) = each((20.0, false), (30.0, true))
+  (tab, spot) = tap_next_pond(across: 0.95)
+  wait(600ms)
+  press_at(tab, Spot { ..spot, x: spot.x - left })
+  expect title(tab) == "Four Square" and has_advice(tab) == takes_hint
 }
 
 test "after Next pond, a tap on that spot gives a hint once the second is over" {
