@@ -14,6 +14,7 @@ import ./state/progress
 import ./state/sound
 import ./state/taps
 import ./state/travel
+import ./state/workshop
 import ./views/apprentice { Apprentice }
 import ./views/charm_panel { CharmPanel }
 import ./views/help { Help }
@@ -33,6 +34,10 @@ claim never uses advise except [Game.take_hint]
 // No control takes a hint or undoes a spell without ruling out a second tap. Only the keys do.
 claim before Game.take_hint(_) { Listener.press returned _ or taps.is_repeat returned false }
 claim before Game.rewind(_, _) { Listener.press returned _ or taps.is_repeat returned false }
+
+// Nothing changes the workshop's pond behind the back of "Put it back".
+claim never uses play.set_out except [workshop.make]
+claim never uses play.whisper except [workshop.make]
 
 type Dialog = ponds | help
 

@@ -9,12 +9,9 @@ import ./motion
 import ./progress
 import ./shelf
 import ./sound
+import ./workshop
 
 var game = Game(first_outing())
-
-// The series as it was opened, or as it stood after the last spell, whisper or piece. Moves that
-// take things away leave this alone, so that the workshop can put them back.
-pub var handiwork = first_outing().start()
 
 // The latest hint, for as long as it still applies.
 pub var advice: Advice? = none
@@ -48,17 +45,14 @@ fn charm_with(syllable: Syllable?) -> Charm? {
 
 pub fn begin(next: Outing) {
   @game = shelf.game_at(next)
-  keep_as_handiwork()
   start_afresh()
 }
 
-// This is for the workshop alone, and panics on a pond that has a puzzle.
+// Only workshop.make calls this. It panics on a pond that has a puzzle.
 pub fn set_out(start: Series) {
   @game.set_out(start)
   start_afresh()
 }
-
-pub fn keep_as_handiwork() { @handiwork = @series }
 
 fn start_afresh() {
   @slot = 0
@@ -92,7 +86,7 @@ pub fn cast() {
   if not @game.cast(Change { slot: @slot, syllable }) { panic("only a legal change can be picked") }
 
   shelf.keep(@game)
-  keep_as_handiwork()
+  workshop.note_spell()
   forget_change()
   outcome = Outcome(@series.pond, before, @series.now().charm)
   motion.show(outcome)
@@ -102,12 +96,12 @@ pub fn cast() {
   if @is_solved and @outing.place.record_name() is not none { progress.record(@game) }
 }
 
-// Returns false, and leaves the syllable picked, wherever it can't be whispered.
+// Only workshop.make calls this. It returns false, and leaves the syllable picked, wherever that
+// can't be whispered.
 pub fn whisper() -> Bool {
   syllable = @picked else return false
   if not @game.whisper(Change { slot: @slot, syllable }) { return false }
 
-  keep_as_handiwork()
   forget_change()
   true
 }

@@ -11,7 +11,7 @@ import ./workshop
 pub fn follow_address() {
   if outing_in_address() is some(outing) {
     play.begin(outing)
-    workshop.restore()
+    if outing.place == :workshop { workshop.open() }
     return
   }
 

@@ -1,12 +1,33 @@
 // The workshop, where there's no target and the player sets out the pond. Its work is kept in the
 // browser, and is the same in every tab.
 import storage
-import ../rules/arranging { Piece, with_piece }
+import ../rules/arranging { Length, Piece, lone_duck, with_length, with_piece, with_side }
 import ../rules/code { code_of, read_code }
+import ../rules/pond { Side }
+import ../rules/series { Series }
 import ../rules/squares { Square }
 import ./play
 
-live saved = storage.slot("too-many-ducks.workshop", "", on.outside_change: restore())
+// The moves that only the workshop has. Casting, Undo and Restart are the same on every pond.
+pub type Move =
+  | load(Series)
+  | place(Square)
+  | whisper
+  | resize(Side)
+  | set_length(Length)
+  | erase
+  | put_back
+
+// What "Put it back" restores. It's the pond as it stood after the latest spell, or the latest move
+// that `is_handiwork`. So every other move can be taken back, and so can Undo and Restart.
+var handiwork: Series? = none
+
+table is_handiwork(move: Move) -> Bool {
+  :load(_) or :place(_) or :whisper                   => true
+  :resize(_) or :set_length(_) or :erase or :put_back => false
+}
+
+live saved = storage.slot("too-many-ducks.workshop", "", on.outside_change: follow_other_tab())
 
 // What a click on the pond puts there.
 pub var piece = Piece.duck
@@ -21,7 +42,7 @@ pub live can_arrange = @is_open and play.series.spells() == 0
 
 pub live can_whisper = @can_arrange and play.next_charm is not none
 
-pub live can_put_back = @can_arrange and play.series != play.handiwork
+pub live can_put_back = @can_arrange and @handiwork != play.series
 
 pub live cursor: Square? = if @can_arrange
     and @pointed is some(square)
@@ -40,22 +61,40 @@ task save {
   if code != @saved.value { @saved.set(code) }
 }
 
-// This does nothing at any other pond.
-pub fn restore() {
-  if @is_open and read_code(@saved.value) is some(series) {
-    play.set_out(series)
-    play.keep_as_handiwork()
-  }
+// If no saved pond can be read, the workshop keeps the one duck that it begins with.
+pub fn open() { make(:load(read_code(@saved.value) else play.series)) }
+
+fn follow_other_tab() {
+  if @is_open and read_code(@saved.value) is some(series) { make(:load(series)) }
 }
 
-pub fn put_back() { play.set_out(play.handiwork) }
+pub fn make(move: Move) {
+  series = play.series
+  match move {
+    :load(loaded) => play.set_out(loaded)
+    :place(square) => play.set_out(with_piece(series, @piece, square))
+    :whisper => if not play.whisper() { return }
+    :resize(side) => play.set_out(with_side(series, side))
+    :set_length(length) => play.set_out(with_length(series, length))
+    :erase => play.set_out(lone_duck(series.pond.side, series.now().charm.size))
+    :put_back => play.set_out(@handiwork else panic("the workshop has been opened"))
+  }
+
+  if is_handiwork(move) { @handiwork = play.series }
+}
+
+// play.cast calls this, on any pond.
+pub fn note_spell() {
+  if @is_open { @handiwork = play.series }
+}
 
 // A whisper disables Whisper, Cast and "Put it back". If that leaves nothing with the focus, it
 // goes to where the next change begins.
 pub action whisper() {
   restart if running
 
-  if not play.whisper() { return }
+  if not @can_whisper { return }
+  make(:whisper)
   await next_draw()
   if not Window.find("a, button:enabled", "id").any(((_, has_focus)) => has_focus) {
     Window.focus("tile-{play.slot}")
@@ -77,7 +116,5 @@ pub fn move_cursor(dx: Int, dy: Int) {
 }
 
 pub fn place_piece() {
-  square = @cursor else return
-  play.set_out(with_piece(play.series, @piece, square))
-  play.keep_as_handiwork()
+  if @cursor is some(square) { make(:place(square)) }
 }

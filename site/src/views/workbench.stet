@@ -3,7 +3,7 @@ import browser
 import icons { Icon }
 import widgets/toasts
 import ../outing { Place }
-import ../rules/arranging { Length, Piece, lone_duck, with_length, with_side }
+import ../rules/arranging { Length, Piece }
 import ../rules/challenge { challenge_from, longest_challenge }
 import ../rules/link { link_for }
 import ../rules/pond { Side }
@@ -31,10 +31,7 @@ view Arranging() {
   </Options>
   <Options label="Squares across">
     for side in sides {
-      <button
-        aria-pressed={series.pond.side == side}
-        on.click={play.set_out(with_side(play.series, side))}
-      >
+      <button aria-pressed={series.pond.side == side} on.click={workshop.make(:resize(side))}>
         "{side}"
       </button>
     }
@@ -43,20 +40,21 @@ view Arranging() {
     for length in lengths {
       <button
         aria-pressed={series.now().charm.size == length}
-        on.click={play.set_out(with_length(play.series, length))}
+        on.click={workshop.make(:set_length(length))}
       >
         "{length}"
       </button>
     }
   </Options>
   <div class="options">
-    <button
-      class="ghost small"
-      on.click={play.set_out(lone_duck(play.series.pond.side, play.series.now().charm.size))}
-    >
+    <button class="ghost small" on.click={workshop.make(:erase)}>
       <Icon name={icons.eraser}/>"Back to one duck"
     </button>
-    <button class="ghost small" disabled={not workshop.can_put_back} on.click={workshop.put_back()}>
+    <button
+      class="ghost small"
+      disabled={not workshop.can_put_back}
+      on.click={workshop.make(:put_back)}
+    >
       <Icon name={icons.undo_2}/>"Put it back"
     </button>
   </div>
