@@ -147,14 +147,32 @@ fn workshop_outing() -> Outing {
   }
 }
 
+// An address names its kind of place by one of these words. If it has several, the first in this
+// list decides. So keep the order, and add a new word at the end, or a link that has been shared
+// could come to open another pond.
+pub type AddressWord = lesson | day | wild | challenge | workshop | flood
+
+// An Href can't take its word from a value, so outing.tests checks that each of these reads back.
 pub fn Place.address(self) -> Href {
   match self {
     :lesson(number) => "?lesson={number}"
-    :flood(flood) => "?flood={flood.name()}"
     :daily(date) => "?day={date}"
     :wild(number) => "?wild={number}"
     :challenge(code) => "?challenge={code}"
     :workshop => "?workshop=open"
+    :flood(flood) => "?flood={flood.name()}"
+  }
+}
+
+// This is none if the value can't be read. Whether there's such a place is for `Outing.to` to say.
+pub fn Place.from_address(word: AddressWord, value: Str) -> Place? {
+  match word {
+    :lesson => :lesson(try value.to_int())
+    :day => :daily(try time.Date.parse(value))
+    :wild => :wild(try value.to_int())
+    :challenge => :challenge(value)
+    :workshop => :workshop
+    :flood => :flood(try Flood.from_name(value))
   }
 }
 

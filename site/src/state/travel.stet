@@ -2,34 +2,35 @@
 import router
 import time
 import widgets/toasts
-import ../floods/flood { Flood }
-import ../outing { Outing, Place }
+import ../outing { AddressWord, Outing, Place }
 import ./play
 import ./progress
 import ./workshop
 
 pub fn follow_address() {
-  if outing_in_address() is some(outing) {
-    play.begin(outing)
-    if outing.place == :workshop { workshop.open() }
-    return
-  }
+  if word_in_address() is some((word, value)) {
+    if Place.from_address(word, value) is some(place) and Outing.to(place) is some(outing) {
+      open(outing)
+      return
+    }
 
-  if ["lesson", "day", "wild", "challenge", "flood"].any(name => router.query(name) is not none) {
     toasts.show("That link doesn’t lead to a pond. Perhaps part of it is missing.", kind: :warning)
   }
 
   router.replace(Place.lesson(progress.next_lesson()).address())
 }
 
-fn outing_in_address() -> Outing? {
-  if router.query("lesson") is some(number) { return Outing.to(:lesson(try number.to_int())) }
-  if router.query("day") is some(date) { return Outing.to(:daily(try time.Date.parse(date))) }
-  if router.query("wild") is some(number) { return Outing.to(:wild(try number.to_int())) }
-  if router.query("challenge") is some(code) { return Outing.to(:challenge(code)) }
-  if router.query("workshop") is not none { return Outing.to(:workshop) }
-  if router.query("flood") is some(name) { return Outing.to(:flood(try Flood.from_name(name))) }
+fn word_in_address() -> (AddressWord, Text)? {
+  for word in AddressWord.all {
+    if router.query(word.name) is some(value) { return (word, value) }
+  }
+
   none
+}
+
+fn open(outing: Outing) {
+  play.begin(outing)
+  if outing.place == :workshop { workshop.open() }
 }
 
 // The day changes at the player's own midnight.
