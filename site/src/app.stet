@@ -1,19 +1,18 @@
 // Too Many Ducks: a puzzle about a charm that copies every duck at once.
-import browser
 import icons { Icon }
-import router
 import site
 import widgets/shortcuts { Listener }
 import widgets/toasts
 import ./game { Game }
 import ./rules/advice { advise }
+import ./state/dialogs
 import ./state/keys
 import ./state/motion
 import ./state/play
 import ./state/progress
 import ./state/sound
 import ./state/taps
-import ./state/travel
+import ./state/travel  // Its tasks open each pond.
 import ./state/workshop
 import ./views/apprentice { Apprentice }
 import ./views/charm_panel { CharmPanel }
@@ -39,30 +38,6 @@ claim before Game.rewind(_, _) { Listener.press returned _ or taps.is_repeat ret
 claim never uses play.set_out except [workshop.make]
 claim never uses play.whisper except [workshop.make]
 
-type Dialog = ponds | help
-
-var dialog: Dialog? = none
-
-task navigate {
-  restart on router.url
-
-  travel.follow_address()
-}
-
-// Back or Forward may wake this page from the browser's cache, or jump to the address that it has
-// already. Then the address doesn't change, but the game may have gone on in another page.
-task follow_history {
-  window.on_pageshow(event => if event.persisted { reopen() })
-  window.on_popstate(_ => reopen())
-}
-
-// The workshop follows other pages by itself.
-fn reopen() {
-  if play.puzzle is none { return }
-  play.begin(play.outing)
-  @dialog = none
-}
-
 view Page() {
   <div class="page dark" on.keydown={keys.press(event)}>
     <title>"{play.outing.title} · Too Many Ducks"</title>
@@ -76,15 +51,15 @@ view Page() {
       <section class="stage"><PondView/><Tally/></section>
       <section class="controls">
         if play.stars is some(stars) and motion.casting is none and play.puzzle is some(puzzle) {
-          <Victory puzzle={puzzle} stars={stars} on.browse={@dialog = :ponds}/>
+          <Victory puzzle={puzzle} stars={stars}/>
         } else {
           <CharmPanel/>
         }
         <Spellbook/>
       </section>
     </main>
-    if @dialog == :ponds { <PondList on.close={@dialog = none}/> }
-    if @dialog == :help { <Help on.close={@dialog = none}/> }
+    if dialogs.shown == :ponds { <PondList/> }
+    if dialogs.shown == :help { <Help/> }
     <toasts.ToastList/>
   </div>
 }
@@ -99,10 +74,10 @@ view Masthead() {
     >
       <Icon name={icons.star}/>"{progress.lesson_stars}"
     </span>
-    <button class="ghost" aria-label="Ponds" on.click={@dialog = :ponds}>
+    <button class="ghost" aria-label="Ponds" on.click={dialogs.show(:ponds)}>
       <Icon name={icons.map}/><span class="wide-only">"Ponds"</span>
     </button>
-    <button class="ghost" aria-label="How to play" on.click={@dialog = :help}>
+    <button class="ghost" aria-label="How to play" on.click={dialogs.show(:help)}>
       <Icon name={icons.circle_question_mark}/><span class="wide-only">"How to play"</span>
     </button>
     <button

@@ -3,8 +3,8 @@ import widgets/shortcuts
 import ../state/keys
 import ./sheet { Sheet }
 
-pub view Help(on.close) {
-  <Sheet title="How to play" on.close={on.close()}>
+pub view Help() {
+  <Sheet title="How to play">
     <p>
       "Get a duck onto every lily pad, and none anywhere else. The poster gives the par, which is the number of spells to aim for."
     </p>

@@ -5,6 +5,7 @@ import ../floods/flood { Flood, Grade, floods_in_a_grade }
 import ../floods/standing { play_on, solved_in, stars_in }
 import ../lessons/book { chapters, lessons }
 import ../outing { Place, wild_ponds }
+import ../state/dialogs
 import ../state/play
 import ../state/progress
 import ../state/shelf
@@ -12,7 +13,7 @@ import ../state/travel
 import ./sheet { Sheet }
 import ./stars { StarRow }
 
-pub view PondList(on.close) {
+pub view PondList() {
   var today = travel.today()
   var wild_number = 1 + Random.below(wild_ponds)
   var begun = shelf.begun_among(marked_places(@today))
@@ -25,28 +26,18 @@ pub view PondList(on.close) {
     Window.focus("grade-{from.name}")
   }
 
-  <Sheet title="Choose a pond" on.close={on.close()}>
+  <Sheet title="Choose a pond">
     if @chosen is some(grade) {
-      <FloodList grade={grade} begun={@begun} on.back={go_back(grade)} on.follow={on.close()}/>
+      <FloodList grade={grade} begun={@begun} on.back={go_back(grade)}/>
     } else {
       <div class="ponds outdoors">
-        <PondLink
-          place={:daily(@today)}
-          begun={@begun}
-          title="Pond of the Day"
-          on.follow={on.close()}
-        >
+        <PondLink place={:daily(@today)} begun={@begun} title="Pond of the Day">
           <Icon name={icons.sunrise}/>
         </PondLink>
-        <PondLink
-          place={:wild(@wild_number)}
-          begun={@begun}
-          title="A Wild Pond"
-          on.follow={on.close()}
-        >
+        <PondLink place={:wild(@wild_number)} begun={@begun} title="A Wild Pond">
           <Icon name={icons.dices}/>
         </PondLink>
-        <PondLink place={:workshop} begun={@begun} title="The Workshop" on.follow={on.close()}>
+        <PondLink place={:workshop} begun={@begun} title="The Workshop">
           <Icon name={icons.flask_conical}/>
         </PondLink>
       </div>
@@ -63,7 +54,7 @@ pub view PondList(on.close) {
               <b>{grade.title}<Icon name={icons.chevron_right}/></b>
               <Standing grade={grade}/>
             </button>
-            <PlayOn flood={play_on(grade, @begun, progress.earned)} on.follow={on.close()}/>
+            <PlayOn flood={play_on(grade, @begun, progress.earned)}/>
           </div>
         }
       </div>
@@ -71,12 +62,7 @@ pub view PondList(on.close) {
         <h3>{chapter.title}</h3>
         <div class="ponds lessons">
           for index, lesson in lessons if chapter.lessons.has(lesson) key index {
-            <PondLink
-              place={:lesson(index + 1)}
-              begun={@begun}
-              title={lesson.title}
-              on.follow={on.close()}
-            >
+            <PondLink place={:lesson(index + 1)} begun={@begun} title={lesson.title}>
               "{index + 1}"
             </PondLink>
           }
@@ -105,11 +91,10 @@ view Standing(grade: Grade) {
   </span>
 }
 
-view PlayOn(flood: Flood, on.follow) {
+view PlayOn(flood: Flood) {
   fn follow() {
-    // A link to the pond that's open goes nowhere, and there'd be nothing to play on a solved one.
-    if play.outing.place == :flood(flood) and play.is_solved { play.begin(play.outing) }
-    on.follow()
+    travel.reopen_if_solved(:flood(flood))
+    dialogs.close()
   }
 
   <a
@@ -122,7 +107,7 @@ view PlayOn(flood: Flood, on.follow) {
   </a>
 }
 
-view FloodList(grade: Grade, begun: Map<Place, Int>, on.back, on.follow) {
+view FloodList(grade: Grade, begun: Map<Place, Int>, on.back) {
   <div class="flood-heading">
     <button class="ghost" autofocus={not is_playing(grade)} on.click={on.back()}>
       <Icon name={icons.arrow_left}/>"All ponds"
@@ -132,27 +117,21 @@ view FloodList(grade: Grade, begun: Map<Place, Int>, on.back, on.follow) {
   </div>
   <div class="ponds floods">
     for flood in grade.floods() key flood.number {
-      <PondLink place={:flood(flood)} begun={begun} on.follow={on.follow()}>
+      <PondLink place={:flood(flood)} begun={begun}>
         <span class="sr-only">"{grade.title} "</span>"{flood.number}"
       </PondLink>
     }
   </div>
 }
 
-view PondLink(
-  place: Place,
-  begun: Map<Place, Int>,
-  title: Str? = none,
-  on.follow,
-  children: view(),
-) {
+view PondLink(place: Place, begun: Map<Place, Int>, title: Str? = none, children: view()) {
   is_current = play.outing.place == place
 
   <a
     href={place.address()}
     aria-current={if is_current { "page" }}
     autofocus={is_current}
-    on.click={on.follow()}
+    on.click={dialogs.close()}
   >
     <b>children()</b>
     if title is some(words) { <span class="title">{words}</span> }

@@ -2,12 +2,13 @@
 import icons { Icon }
 import ../rules/puzzle { Puzzle }
 import ../rules/score { Stars }
+import ../state/dialogs
 import ../state/play
 import ../state/progress
 import ../state/taps
 import ./stars { StarRow }
 
-pub view Victory(puzzle: Puzzle, stars: Stars, on.browse) {
+pub view Victory(puzzle: Puzzle, stars: Stars) {
   spells = play.series.spells()
 
   <div class="victory">
@@ -27,7 +28,7 @@ pub view Victory(puzzle: Puzzle, stars: Stars, on.browse) {
         "Next pond"<Icon name={icons.arrow_right}/>
       </a>
     } else {
-      <button class="primary" autofocus on.click={on.browse()}>"More ponds"</button>
+      <button class="primary" autofocus on.click={dialogs.show(:ponds)}>"More ponds"</button>
     }
   </div>
 }
