@@ -67,14 +67,11 @@ pub fn next_turn(games: [Kept]) -> Int {
   (games.map(kept => kept.turn).max() else 0).saturating_add(1)
 }
 
+// Unlike `is_begun`, this doesn't ask whether a game is legal, so an illegal one takes up room too.
 pub fn Kept.is_crowded_out(self, games: [Kept]) -> Bool {
-  // The latest game is never dropped, and nor is any while there's room for them all.
-  claim if every other in games { other.turn <= @turn } { not result }
-  claim if games.has(self) and games.size <= 50 { not result }
-
   // A game with no spell and no hint never pushes another out, and 50 later ones with either do.
-  spec begun = games.filter(other => other.changes.size > 0 or other.had_hint)
-  claim result == (begun.count(other => other.turn > @turn) >= 50)
+  spec with_spell_or_hint = games.filter(other => other.changes.size > 0 or other.had_hint)
+  claim result == (with_spell_or_hint.count(other => other.turn > @turn) >= 50)
 
   games.count(other => other.turn > @turn and not other.is_empty()) >= most_kept
 }

@@ -39,21 +39,28 @@ pub type Outing {
 
 pub fn Outing.start(self) -> Series { @puzzle?.start() else lone_duck(11, 3) }
 
-// The name that this pond's unfinished game is saved under. old_saves.tests pins these.
-pub fn Outing.game_name(self) -> Text? {
-  // A challenge has one game, however its link is written.
-  if @place is :challenge(_) { return "challenge/{code_of((try @puzzle).recipe)}" }
-  @place.game_name()
+// How a place's unfinished game is kept, as far as that's known without making its puzzle.
+pub type Keeping = by_name(Text) | by_puzzle | not_kept
+
+// Browsers hold games under these names already. old_saves.tests pins them.
+pub fn Place.keeping(self) -> Keeping {
+  match self {
+    :lesson(number) => :by_name("lesson/{number}")
+    :flood(flood) => :by_name("flood/{flood.name()}")
+    :daily(date) => :by_name("day/{date}")
+    :wild(number) => :by_name("wild/{number}")
+    // A challenge has one game, however its link is written.
+    :challenge(_) => :by_puzzle
+    :workshop => :not_kept
+  }
 }
 
-// The same name without making the pond's puzzle, which is slow. This is none for a challenge.
-pub fn Place.game_name(self) -> Text? {
-  match self {
-    :lesson(number) => "lesson/{number}"
-    :flood(flood) => "flood/{flood.name()}"
-    :daily(date) => "day/{date}"
-    :wild(number) => "wild/{number}"
-    :challenge(_) | :workshop => none
+// The name that this pond's unfinished game is saved under. Only the workshop has none.
+pub fn Outing.game_name(self) -> Text? {
+  match @place.keeping() {
+    :by_name(name) => name
+    :by_puzzle => "challenge/{code_of((try @puzzle).recipe)}"
+    :not_kept => none
   }
 }
 
