@@ -2,7 +2,6 @@
 // The tasks here start with the page.
 import browser
 import router
-import time
 import widgets/toasts
 import ../outing { AddressWord, Outing, Place }
 import ./dialogs
@@ -58,6 +57,3 @@ fn come_back() {
 pub fn reopen_if_solved(place: Place) {
   if play.outing.place == place and play.is_solved { open(play.outing) }
 }
-
-// The day changes at the player's own midnight.
-pub fn today() -> time.Date { time.date(Clock.now() + 1m * Window.utc_offset_minutes()) }

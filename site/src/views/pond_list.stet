@@ -1,23 +1,18 @@
 // A dialog that lists every pond, with the stars that it has earned.
 import icons { Icon }
-import time
 import ../floods/flood { Flood, Grade, floods_in_a_grade }
 import ../floods/standing { play_on, solved_in, stars_in }
 import ../lessons/book { chapters, lessons }
-import ../outing { Place, wild_ponds }
+import ../outing { Place }
 import ../state/dialogs
+import ../state/listing
 import ../state/play
 import ../state/progress
-import ../state/shelf
 import ../state/travel
 import ./sheet { Sheet }
 import ./stars { StarRow }
 
 pub view PondList() {
-  var today = travel.today()
-  var wild_number = 1 + Random.below(wild_ponds)
-  var begun = shelf.begun_among(marked_places(@today))
-
   // The grade whose floods are shown in place of the other ponds.
   var chosen: Grade? = none
 
@@ -28,55 +23,73 @@ pub view PondList() {
 
   <Sheet title="Choose a pond">
     if @chosen is some(grade) {
-      <FloodList grade={grade} begun={@begun} on.back={go_back(grade)}/>
+      <FloodList grade={grade} on.back={go_back(grade)}/>
     } else {
-      <div class="ponds outdoors">
-        <PondLink place={:daily(@today)} begun={@begun} title="Pond of the Day">
-          <Icon name={icons.sunrise}/>
-        </PondLink>
-        <PondLink place={:wild(@wild_number)} begun={@begun} title="A Wild Pond">
-          <Icon name={icons.dices}/>
-        </PondLink>
-        <PondLink place={:workshop} begun={@begun} title="The Workshop">
-          <Icon name={icons.flask_conical}/>
-        </PondLink>
-      </div>
-      <h3>"Floods"</h3>
-      <div class="ponds grades">
-        for grade in Grade.all {
-          <div class="grade" class.current={is_playing(grade)}>
-            <button
-              id="grade-{grade.name}"
-              class="plain"
-              autofocus={is_playing(grade)}
-              on.click={@chosen = grade}
-            >
-              <b>{grade.title}<Icon name={icons.chevron_right}/></b>
-              <Standing grade={grade}/>
-            </button>
-            <PlayOn flood={play_on(grade, @begun, progress.earned)}/>
-          </div>
-        }
-      </div>
-      for chapter in chapters key chapter.title {
-        <h3>{chapter.title}</h3>
-        <div class="ponds lessons">
-          for index, lesson in lessons if chapter.lessons.has(lesson) key index {
-            <PondLink place={:lesson(index + 1)} begun={@begun} title={lesson.title}>
-              "{index + 1}"
-            </PondLink>
-          }
-        </div>
-      }
+      <Outdoors/>
+      <Grades on.choose={@chosen = value}/>
+      <Lessons/>
     }
   </Sheet>
 }
 
-// The ponds that are marked if they're begun.
-fn marked_places(today: time.Date) -> List<Place> {
-  [Place.daily(today)]
-    + List.filled_by(lessons.size, index => Place.lesson(index + 1))
-    + Grade.all.flat_map(grade => grade.floods()).map(flood => Place.flood(flood))
+view Outdoors() {
+  <div class="ponds outdoors">
+    <PondLink place={:daily(listing.today)} title="Pond of the Day">
+      <Icon name={icons.sunrise}/>
+    </PondLink>
+    <PondLink place={:wild(listing.wild_number)} title="A Wild Pond">
+      <Icon name={icons.dices}/>
+    </PondLink>
+    <PondLink place={:workshop} title="The Workshop"><Icon name={icons.flask_conical}/></PondLink>
+  </div>
+}
+
+view Grades(on.choose: Grade) {
+  <h3>"Floods"</h3>
+  <div class="ponds grades">
+    for grade in Grade.all {
+      <div class="grade" class.current={is_playing(grade)}>
+        <button
+          id="grade-{grade.name}"
+          class="plain"
+          autofocus={is_playing(grade)}
+          on.click={on.choose(grade)}
+        >
+          <b>{grade.title}<Icon name={icons.chevron_right}/></b>
+          <Standing grade={grade}/>
+        </button>
+        <PlayOn flood={play_on(grade, listing.begun, progress.earned)}/>
+      </div>
+    }
+  </div>
+}
+
+view Lessons() {
+  for chapter in chapters key chapter.title {
+    <h3>{chapter.title}</h3>
+    <div class="ponds lessons">
+      for index, lesson in lessons if chapter.lessons.has(lesson) key index {
+        <PondLink place={:lesson(index + 1)} title={lesson.title}>"{index + 1}"</PondLink>
+      }
+    </div>
+  }
+}
+
+view FloodList(grade: Grade, on.back) {
+  <div class="flood-heading">
+    <button class="ghost" autofocus={not is_playing(grade)} on.click={on.back()}>
+      <Icon name={icons.arrow_left}/>"All ponds"
+    </button>
+    <h3>{grade.title}</h3>
+    <Standing grade={grade}/>
+  </div>
+  <div class="ponds floods">
+    for flood in grade.floods() key flood.number {
+      <PondLink place={:flood(flood)}>
+        <span class="sr-only">"{grade.title} "</span>"{flood.number}"
+      </PondLink>
+    }
+  </div>
 }
 
 fn is_playing(grade: Grade) -> Bool { play.outing.place is :flood(flood) and flood.grade == grade }
@@ -107,24 +120,7 @@ view PlayOn(flood: Flood) {
   </a>
 }
 
-view FloodList(grade: Grade, begun: Map<Place, Int>, on.back) {
-  <div class="flood-heading">
-    <button class="ghost" autofocus={not is_playing(grade)} on.click={on.back()}>
-      <Icon name={icons.arrow_left}/>"All ponds"
-    </button>
-    <h3>{grade.title}</h3>
-    <Standing grade={grade}/>
-  </div>
-  <div class="ponds floods">
-    for flood in grade.floods() key flood.number {
-      <PondLink place={:flood(flood)} begun={begun}>
-        <span class="sr-only">"{grade.title} "</span>"{flood.number}"
-      </PondLink>
-    }
-  </div>
-}
-
-view PondLink(place: Place, begun: Map<Place, Int>, title: Str? = none, children: view()) {
+view PondLink(place: Place, title: Str? = none, children: view()) {
   is_current = play.outing.place == place
 
   <a
@@ -136,6 +132,6 @@ view PondLink(place: Place, begun: Map<Place, Int>, title: Str? = none, children
     <b>children()</b>
     if title is some(words) { <span class="title">{words}</span> }
     if place.record_name() is some(name) { <StarRow stars={progress.stars(name)}/> }
-    if begun.has(place) { <span class="begun">"begun"</span> }
+    if listing.begun.has(place) { <span class="begun">"begun"</span> }
   </a>
 }
