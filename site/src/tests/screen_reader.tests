@@ -2,6 +2,7 @@
 import random
 import test_tabs { css, open_tab }
 import ./helpers/canvases { poster_drawing }
+import ./helpers/opening { open_workshop }
 import ./helpers/playing { cast, choose_pond, steer }
 import ./helpers/reading { ducks, rocks }
 
@@ -25,6 +26,13 @@ test "a screen reader is told each pond's size and rocks" {
   steer(tab, "up up up up left left left space")
 
   expect rocks(tab) == "7 by 7, with 1 rock at row 1 column 1"
+}
+
+test "the workshop's cursor says which square it's on" {
+  tab = open_workshop(side: 7)
+  expect tab.name_of(css(".placer")) == "Place a duck with the arrow keys"
+  steer(tab, "up up right")
+  expect tab.name_of(css(".placer")) == "Place a duck at row 3 column 5"
 }
 
 test "the rocks aren't announced again after a cast, and take no room on the screen" {

@@ -3,9 +3,10 @@ import ../paint/brush { Point }
 import ../paint/layout { Layout, picture_size }
 import ../state/play
 import ../state/workshop
+import ./descriptions { describe_square }
 
 pub view Placer() {
-  where_to = workshop.cursor.map(square => "at row {square.y + 1} column {square.x + 1}")
+  where_to = workshop.cursor.map(square => "at {describe_square(square)}")
 
   <button
     class="plain placer"

@@ -2,12 +2,12 @@
 import browser
 import ../paint/easel { Easel }
 import ../paint/scene { Scene, paint_scene }
-import ../rules/pond { Pond }
-import ../rules/squares { Square, Squares }
+import ../rules/squares { Squares }
 import ../state/graphics
 import ../state/motion
 import ../state/play
 import ../state/workshop
+import ./descriptions { describe_flock, describe_pond }
 import ./placer { Placer }
 
 pub view PondView() {
@@ -21,25 +21,12 @@ pub view PondView() {
   <canvas
     id="pond"
     role="img"
-    aria-label="The pond, with {describe(play.series.now().flock)}"
+    aria-label="The pond, with {describe_flock(play.series.now().flock)}"
   ></canvas>
 
   // This is apart from the canvas's label and the tally, which change with every cast.
   <p class="sr-only">{describe_pond(play.series.pond)}</p>
   if workshop.can_arrange { <Placer/> }
-}
-
-// Says where a flock is, for someone who can't see it.
-pub fn describe(flock: Squares) -> Text { whereabouts(flock.list(), "duck", "ducks") }
-
-fn describe_pond(pond: Pond) -> Text {
-  "{pond.side} by {pond.side}, with {whereabouts(pond.rocks(), "rock", "rocks")}"
-}
-
-fn whereabouts(squares: [Square], singular: Str, plural: Str) -> Text {
-  if squares.is_empty() { return "no {plural}" }
-  places = squares.map(square => "row {square.y + 1} column {square.x + 1}").join(", ")
-  "{squares.size.with_noun(singular, plural)} at {places}"
 }
 
 fn keep_painted(canvas: HTMLCanvasElement) {

@@ -3,7 +3,7 @@ import browser
 import ../paint/portrait { paint_portrait }
 import ../rules/puzzle { Puzzle }
 import ../state/graphics
-import ./pond_view { describe }
+import ./descriptions { describe_flock }
 
 pub view Poster(puzzle: Puzzle) {
   task paint {
@@ -21,7 +21,7 @@ pub view Poster(puzzle: Puzzle) {
       width="440"
       height="440"
       role="img"
-      aria-label="Wanted: {describe(puzzle.target())}"
+      aria-label="Wanted: {describe_flock(puzzle.target())}"
     ></canvas>
     <figcaption>
       "{puzzle.target().count().with_noun("duck", "ducks")} in {puzzle.par().with_noun("spell", "spells")}"

@@ -8,7 +8,7 @@ pub view Tally() {
     if play.forecast is some(outcome) {
       <Forecast outcome={outcome}/>
     } else {
-      {standing(play.series.now().flock, play.puzzle?.target())}
+      {head_count(play.series.now().flock, play.puzzle?.target())}
     }
   </p>
 }
@@ -23,7 +23,7 @@ view Forecast(outcome: Outcome) {
   <strong>{outcome.ducks().with_noun("duck", "ducks")}</strong>
 }
 
-fn standing(flock: Squares, wanted: Squares?) -> Text {
+fn head_count(flock: Squares, wanted: Squares?) -> Text {
   if flock.is_empty() and play.series.spells() > 0 {
     return "Not a duck left. Undo will bring them back."
   }
