@@ -1,5 +1,6 @@
 import ./challenge { challenge_from }
 import ./drawings { flock }
+import ./samples { AnyPond, Slot }
 
 test "a code is read as it's documented" {
   series = read_code("5.21.22.345.1117") else panic("that's a code")
@@ -21,22 +22,12 @@ test "a code is refused if it's damaged, or breaks a rule" {
   expect read_code(each("5..22.34.1111", "5..22.34.21", "5..22.34.19")) is none
 }
 
-type Place = Int where 0 <= it < 15
-type Slot = Int where 0 <= it < 5
-
 test "any series reads back from its code, and a challenge wants the flock that it left" (
-  side: Side,
-  rocks: List<(Place, Place)>,
-  places: List<(Place, Place)>,
+  drawn: AnyPond,
   charm: Charm,
   tries: List<(Slot, Syllable)>,
 ) {
-  var pond = Pond(side), ducks = Squares()
-  for (x, y) in rocks { pond.toggle_rock(x % side, y % side) }
-  for (x, y) in places { ducks.toggle(x % side, y % side) }
-  var series = Series(pond, Syllable.all, charm, ducks)
-  for (slot, syllable) in tries { _ = series.cast(Change { slot, syllable }) }
-
+  series = drawn.played(charm, tries)
   expect read_code(code_of(series)) == series
   if challenge_from(series) is some(puzzle) { expect puzzle.target() == series.now().flock }
 }

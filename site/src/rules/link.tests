@@ -1,6 +1,5 @@
-import ./charm { Change, Charm, Syllable }
-import ./pond { Pond, Side }
-import ./squares { Squares }
+import ./charm { Charm, Syllable }
+import ./samples { AnyPond, Slot }
 
 // Links like this have been sent, so it mustn't be changed to suit the code.
 test "a link is written and read as it's documented" {
@@ -9,24 +8,14 @@ test "a link is written and read as it's documented" {
   expect read_link("14-749-b..55.351.0718") == series
 }
 
-type Place = Int where 0 <= it < 15
-type Slot = Int where 0 <= it < 5
-
 test "any link reads back whole, and is refused if it's cut anywhere or has a wrong character" (
-  side: Side,
-  rocks: List<(Place, Place)>,
-  places: List<(Place, Place)>,
+  drawn: AnyPond,
   charm: Charm,
   tries: List<(Slot, Syllable)>,
   spot: u16,
   odd_one: Char,
 ) {
-  var pond = Pond(side), ducks = Squares()
-  for (x, y) in rocks { pond.toggle_rock(x % side, y % side) }
-  for (x, y) in places { ducks.toggle(x % side, y % side) }
-  var series = Series(pond, Syllable.all, charm, ducks)
-  for (slot, syllable) in tries { _ = series.cast(Change { slot, syllable }) }
-
+  series = drawn.played(charm, tries)
   link = link_for(series)
   expect read_link(link) == series
   for size in 0..link.size { expect read_link(link[..size]) is none }

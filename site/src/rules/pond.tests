@@ -1,5 +1,6 @@
 import ./charm { Charm }
 import ./drawings { flock }
+import ./samples { AnyPond }
 import ./squares { Square }
 
 test "each duck is replaced by a copy for each syllable" {
@@ -26,18 +27,8 @@ test "copies are lost on a rock, and on every side of the bank" {
   expect pond.cast(flock("... ... ..D"), [:sop, :eek]).is_empty()
 }
 
-type Place = Int where 0 <= it < 15
-
-test "a cast agrees with sending each copy by itself" (
-  side: Side,
-  rocks: List<(Place, Place)>,
-  places: List<(Place, Place)>,
-  charm: Charm,
-) {
-  var pond = Pond(side), ducks = Squares()
-  for (x, y) in rocks { pond.toggle_rock(x % side, y % side) }
-  for (x, y) in places { ducks.toggle(x % side, y % side) }
-
+test "a cast agrees with sending each copy by itself" (drawn: AnyPond, charm: Charm) {
+  (pond, ducks) = (drawn.pond(), drawn.ducks())
   var survivors = Set<Square>()
   for duck in ducks.list() {
     for syllable in charm {

@@ -1,10 +1,7 @@
 import ./charm { Syllable }
 import ./drawings { flock }
 import ./pond { Pond }
-
-fn one_duck() -> Series {
-  Series(Pond(5), [:wad, :quack, :eek], [:quack, :quack], flock("..D.."))
-}
+import ./samples { one_duck }
 
 test "a route is found only if the search looks far enough" {
   expect shortest_route(one_duck(), flock("..D.."), 2) == []

@@ -127,11 +127,6 @@ pub fn Series.changes(self) -> List<Change> {
   List.filled_by(@spells(), i => change_between(@steps[i].charm, @steps[i + 1].charm))
 }
 
-// The most ducks that have been on the pond at once.
-pub fn Series.largest_flock(self) -> Int {
-  @steps.map(step => step.flock.count()).max() else panic("a series has a first step")
-}
-
 // A series is settled by its pond, its start and its changes, so those are all that a link needs.
 pub proof fn same_changes_give_same_steps(a: Series, b: Series, spells: Int) {
   require a.pond == b.pond

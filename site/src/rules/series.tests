@@ -1,8 +1,5 @@
 import ./drawings { flock }
-
-fn one_duck() -> Series {
-  Series(Pond(5), [:wad, :quack, :eek], [:quack, :quack], flock("..D.."))
-}
+import ./samples { one_duck }
 
 test "each spell casts the changed charm on the flock that the last one left" {
   var series = one_duck()
@@ -10,7 +7,7 @@ test "each spell casts the changed charm on the flock that the last one left" {
   expect series.now() == Step { charm: [:quack, :eek], flock: flock("..DD.") }
   expect series.cast(Change { slot: 1, syllable: :wad })
   expect series.now() == Step { charm: [:quack, :wad], flock: flock(".D.D.") }
-  expect series.spells() == 2 and series.largest_flock() == 2
+  expect series.spells() == 2
 }
 
 test "the same charm can't be cast twice running, nor an unknown syllable said" {
