@@ -6,37 +6,28 @@ import ./helpers/reading { charms_cast, title, wanted, was_refused }
 with test_tabs
 
 test "of two kinds of pond in one address, the same one wins whichever is written first" {
+  set_time_limit(2m)
   kinds = [
-    ("lesson=2", "Four Square"),
-    ("day=2027-01-09", "Pond of the Day"),
-    ("wild=1", "A Wild Pond"),
-    ("challenge=b..55.351.0718", "A Challenge"),
-    ("workshop=open", "The Workshop"),
-    ("flood=drizzle-1", "Drizzle 1"),
-  ]
-
-  rank = each(0..5)
-  ((winner, shown), (loser, _)) = (kinds[rank], kinds[rank + 1])
-  tab = open_tab("/?{winner}&{loser}")
-  expect title(tab) == shown
-  tab.visit("/?{loser}&{winner}")
-  expect title(tab) == shown
-}
-
-test "an address that also names another pond opens that one" {
-  (address, shown) = each(
     ("lesson=2", "Four Square"),
     ("day=2027-01-09", "Pond of the Day"),
     ("wild=1", "A Wild Pond"),
     ("challenge=5.21.22.345.1117", "A Challenge"),
     ("workshop=open", "The Workshop"),
-  )
+    ("flood=drizzle-1", "Drizzle 1"),
+  ]
 
-  expect title(open_tab("/?{address}&flood=drizzle-1")) == shown
+  rank = each(0..5)
+  (winner, shown) = kinds[rank]
+  for (loser, _) in kinds[rank + 1..] {
+    for query in ["{winner}&{loser}", "{loser}&{winner}"] {
+      expect title(open_tab("/?{query}")) == shown
+    }
+  }
 }
 
-test "the workshop's address needs no value" {
+test "the workshop's address needs no value, but gives way to a challenge" {
   expect title(open_tab("/?workshop=")) == "The Workshop"
+  expect title(open_tab("/?workshop=open&challenge=b..55.351.0718")) == "A Challenge"
 }
 
 test "an address that names no kind of pond opens a lesson, with no warning" {
